@@ -1,0 +1,103 @@
+// A strip gives one value to every meter of a road. The survey's findings, the treatments and the
+// lanes of the diagram are all strips.
+import ./span { Meter, Span, next_edge }
+
+pub data Band<T> { span: Span, value: T }
+
+pub type Strip<T: Equal + Copy + Owned> {
+  pub readonly bands: List<Band<T>>,
+  pub readonly length: Meter,
+}
+  // The bands run from the start of the road to its end, with no holes.
+  claim if @bands.is_empty() {
+    @length == 0
+  } else {
+    @bands[0].span.from == 0 and @bands[@bands.size - 1].span.to == @length
+  }
+  claim every i in 1..@bands.size { @bands[i - 1].span.to == @bands[i].span.from }
+  // No meter is in two bands.
+  claim every j in 0..@bands.size {
+    every i in 0..j { @bands[i].span.to <= @bands[j].span.from }
+  }
+  // A band ends only where the value changes.
+  claim every i in 1..@bands.size { @bands[i - 1].value != @bands[i].value }
+
+pub fn Strip.new<T: Equal + Copy + Owned>() -> Strip<T> { Strip { bands: [], length: 0 } }
+
+// Returns the value at a meter, or none if that's off the road.
+pub fn Strip.at(self, meter: Int) -> T? {
+  claim (result is not none) == (0 <= meter < @length)
+  claim every band in @bands {
+    if band.span.has(meter) { result == band.value }
+  }
+
+  @bands.first_where(band => band.span.has(meter))?.value
+}
+
+// Carries the strip on as far as `to`, with this value.
+pub fn Strip.extend(edit self, to: Meter, value: T) {
+  require to > @length
+  claim @length == to
+  claim every meter in 0..old @length { @at(meter) == (old self).at(meter) }
+  claim every meter in old @length..to { @at(meter) == value }
+
+  var from = @length
+  if @bands.last() is some(last) and last.value == value {
+    from = last.span.from
+    @bands.pop()
+  }
+
+  @bands.push(Band { span: Span { from, to }, value })
+  @length = to
+}
+
+// Converts each meter's value. Neighbors that come out the same become one band.
+pub fn Strip.map<T, R: Equal + Copy + Owned>(self, convert: pure fn(T) -> R) -> Strip<R> {
+  claim result.length == @length
+  claim every meter in 0..@length { result.at(meter) == @at(meter).map(convert) }
+
+  var mapped = Strip<R>.new()
+  for band in @bands { mapped.extend(band.span.to, convert(band.value)) }
+  mapped
+}
+
+// Changes the value of each meter that's in one of the spans, which may overlap.
+pub fn Strip.repaint(self, spans: [Span], change: pure fn(T) -> T) -> Strip<T> {
+  claim result.length == @length
+  claim every meter in 0..@length { result.at(meter) == @repainted_at(meter, spans, change) }
+
+  var painted = Strip<T>.new()
+  for i, band in @bands {
+    invariant painted.length == if i == 0 { 0 } else { @bands[i - 1].span.to }
+    invariant every meter in 0..painted.length {
+      painted.at(meter) == @repainted_at(meter, spans, change)
+    }
+
+    while painted.length < band.span.to {
+      invariant band.span.from <= painted.length <= band.span.to
+      invariant every meter in 0..painted.length {
+        painted.at(meter) == @repainted_at(meter, spans, change)
+      }
+
+      from = painted.length
+      is_inside = spans.any(span => span.has(from))
+      value = if is_inside { change(band.value) } else { band.value }
+      painted.extend(next_edge(spans, from, band.span.to), value)
+    }
+  }
+
+  painted
+}
+
+pub spec fn Strip.repainted_at(self, meter: Int, spans: [Span], change: pure fn(T) -> T) -> T? {
+  if spans.any(span => span.has(meter)) { @at(meter).map(change) } else { @at(meter) }
+}
+
+// Returns the longest unbroken stretches whose values pass the test, in order.
+pub fn Strip.spans_where(self, is_wanted: pure fn(T) -> Bool) -> List<Span> {
+  @map(is_wanted).bands.filter(band => band.value).map(band => band.span)
+}
+
+pub fn Strip.meters_where(self, is_wanted: pure fn(T) -> Bool) -> Int {
+  @bands.sum(band => if is_wanted(band.value) { band.span.length() } else { 0 })
+}
