@@ -1,7 +1,7 @@
 // The clauses that a supervisor builds, and what they say that one piece of road needs.
 import ./span { Meter }
 import ./survey { Amount, Condition, Measure }
-import ./treatment { Layer, Treatment, layer_of, weight }
+import ./treatment { Layer, Treatment, layer_of, weight_of }
 
 pub table Comparison | label: Str {
   under              | "under"
@@ -49,7 +49,7 @@ pub fn Clause.may_ask_for_work(self, condition: Condition) -> Bool {
 fn heaviest_need(clauses: [Clause], layer: Layer, condition: Condition) -> Treatment? {
   claim every clause in clauses {
     if clause.treatment.layer == layer and clause.asks_for_work(condition) {
-      weight(result) >= clause.treatment.weight
+      weight_of(result) >= clause.treatment.weight
     }
   }
 
@@ -60,7 +60,7 @@ fn heaviest_need(clauses: [Clause], layer: Layer, condition: Condition) -> Treat
 
   var need: Treatment? = none
   for clause in clauses {
-    is_heavier = clause.treatment.layer == layer and clause.treatment.weight > weight(need)
+    is_heavier = clause.treatment.layer == layer and clause.treatment.weight > weight_of(need)
     if is_heavier and clause.asks_for_work(condition) { need = clause.treatment }
   }
 
@@ -87,7 +87,7 @@ pub fn judge(clauses: [Clause], layer: Layer, condition: Condition) -> Verdict {
     Measure.all.all(measure => layer_of(measure) != layer or condition.amount(measure) is not none)
   may_need_more = clauses.any(
     clause => clause.treatment.layer == layer
-      and clause.treatment.weight > weight(need)
+      and clause.treatment.weight > weight_of(need)
       and clause.may_ask_for_work(condition)
   )
 

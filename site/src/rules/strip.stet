@@ -57,7 +57,13 @@ pub fn Strip.map<T, R: Equal + Copy + Owned>(self, convert: pure fn(T) -> R) -> 
   claim every meter in 0..@length { result.at(meter) == @at(meter).map(convert) }
 
   var mapped = Strip<R>.new()
-  for band in @bands { mapped.extend(band.span.to, convert(band.value)) }
+  for i, band in @bands {
+    invariant mapped.length == if i == 0 { 0 } else { @bands[i - 1].span.to }
+    invariant every meter in 0..mapped.length { mapped.at(meter) == @at(meter).map(convert) }
+
+    mapped.extend(band.span.to, convert(band.value))
+  }
+
   mapped
 }
 

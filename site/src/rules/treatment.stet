@@ -24,7 +24,7 @@ claim every a: Treatment {
 }
 
 // Doing nothing is lighter than any treatment.
-pub fn weight(work: Treatment?) -> Int { work?.weight else 0 }
+pub fn weight_of(work: Treatment?) -> Int { work?.weight else 0 }
 
 // The layer that can't be called sound until this has been measured.
 pub table layer_of(measure: Measure) -> Layer {

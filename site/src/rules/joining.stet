@@ -1,0 +1,94 @@
+// Joins pieces into stretches that are worth sending a crew to, by bridging short gaps and
+// lengthening short jobs. Both only ever add work.
+import ./clauses { Clause, longest_gap, minimum_length }
+import ./span { Meter, Span }
+import ./spot { Reason, Spot }
+import ./strip { Strip }
+import ./treatment { Layer, Treatment, weight_of }
+
+// Heavier work is settled first, since lighter work has to fit around it.
+pub fn join(pieces: Strip<Spot>, clauses: [Clause], layer: Layer) -> Strip<Spot> {
+  claim builds_on(result, pieces, layer)
+
+  var joined = pieces
+  for treatment in Treatment.all.sorted_by(it => -it.weight) {
+    invariant builds_on(joined, pieces, layer)
+
+    if treatment.layer != layer { continue }
+    (gap, minimum) = (longest_gap(clauses, treatment), minimum_length(clauses, treatment))
+    bridged = raise(joined, short_gaps(joined, treatment, gap), treatment, :bridged)
+    grown = raise(bridged, longer_jobs(bridged, treatment, minimum), treatment, :lengthened)
+
+    // A job that has grown may now be close to its neighbor.
+    joined = raise(grown, short_gaps(grown, treatment, gap), treatment, :bridged)
+  }
+
+  joined
+}
+
+// Each meter has the same findings as before, and either the same work or another of its layer's.
+pub spec fn builds_on(after: Strip<Spot>, before: Strip<Spot>, layer: Layer) -> Bool {
+  after.length == before.length and every meter in 0..before.length {
+    after.at(meter) is some(now)
+      and before.at(meter) is some(was)
+      and now.condition == was.condition
+      and now.verdict == was.verdict
+      and (now.work == was.work or now.work?.layer == layer)
+  }
+}
+
+fn raise(spots: Strip<Spot>, spans: [Span], treatment: Treatment, reason: Reason) -> Strip<Spot> {
+  require reason != :needed
+  claim builds_on(result, spots, treatment.layer)
+
+  spots.repaint(spans, spot => spot.raised(treatment, reason))
+}
+
+// How a place looks to the crew that does one treatment.
+type Ground = theirs | heavier | lighter | unknown
+
+fn ground(spot: Spot, treatment: Treatment) -> Ground {
+  if spot.verdict.is_unknown() { return :unknown }
+  if spot.work == treatment { return :theirs }
+  if weight_of(spot.work) > treatment.weight { :heavier } else { :lighter }
+}
+
+// A gap has the treatment on one side, and the same or heavier work on the other.
+fn short_gaps(spots: Strip<Spot>, treatment: Treatment, longest: Meter) -> List<Span> {
+  bands = spots.map(spot => ground(spot, treatment)).bands
+  var gaps = List<Span>()
+  for i in 1..bands.size - 1 {
+    (before, band, after) = (bands[i - 1].value, bands[i], bands[i + 1].value)
+    is_between_jobs = (before, after) is (:theirs, :theirs | :heavier) | (:heavier, :theirs)
+    if band.value == :lighter and is_between_jobs and band.span.length() <= longest {
+      gaps.push(band.span)
+    }
+  }
+
+  gaps
+}
+
+// Returns what each short job should grow to. Its room ends at unknown road, at heavier work or at
+// an end of the road.
+fn longer_jobs(spots: Strip<Spot>, treatment: Treatment, minimum: Meter) -> List<Span> {
+  rooms = spots.spans_where(spot => spot.has_room_for(treatment))
+  spots
+    .spans_where(spot => spot.work == treatment)
+    .filter(job => job.length() < minimum)
+    .map(job => {
+      room = rooms.first_where(it => it.has(job.from)) else panic("a job has room for itself")
+      lengthen(job, minimum, room)
+    })
+}
+
+// Grows a job evenly at both ends, and slides it along if one end runs out of room.
+fn lengthen(job: Span, minimum: Meter, room: Span) -> Span {
+  require room.from <= job.from and job.to <= room.to and job.length() < minimum
+  claim room.from <= result.from <= job.from and job.to <= result.to <= room.to
+  claim result.length() == min(minimum, room.length())
+
+  if room.length() <= minimum { return room }
+  centered = job.from - (minimum - job.length()) / 2
+  from = centered.clamp(room.from, room.to - minimum)
+  Span { from, to: from + minimum }
+}
