@@ -71,20 +71,21 @@ fn short_gaps(spots: Strip<Spot>, treatment: Treatment, longest: Meter) -> List<
 // Returns what each short job should grow to. Its room ends at unknown road, at heavier work or at
 // an end of the road.
 fn longer_jobs(spots: Strip<Spot>, treatment: Treatment, minimum: Meter) -> List<Span> {
-  rooms = spots.spans_where(spot => spot.has_room_for(treatment))
-  spots
-    .spans_where(spot => spot.work == treatment)
-    .filter(job => job.length() < minimum)
-    .map(job => {
-      room = rooms.first_where(it => it.has(job.from)) else panic("a job has room for itself")
-      lengthen(job, minimum, room)
-    })
+  jobs = spots.spans_where(spot => spot.work == treatment)
+  var grown = List<Span>()
+  for room in spots.spans_where(spot => spot.has_room_for(treatment)) {
+    for job in jobs {
+      if room.contains(job) and job.length() < minimum { grown.push(lengthen(job, minimum, room)) }
+    }
+  }
+
+  grown
 }
 
 // Grows a job evenly at both ends, and slides it along if one end runs out of room.
 fn lengthen(job: Span, minimum: Meter, room: Span) -> Span {
-  require room.from <= job.from and job.to <= room.to and job.length() < minimum
-  claim room.from <= result.from <= job.from and job.to <= result.to <= room.to
+  require room.contains(job) and job.length() < minimum
+  claim room.contains(result) and result.contains(job)
   claim result.length() == min(minimum, room.length())
 
   if room.length() <= minimum { return room }

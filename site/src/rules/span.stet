@@ -13,6 +13,8 @@ pub fn Span.length(self) -> Int { @to - @from }
 
 pub fn Span.has(self, meter: Int) -> Bool { @from <= meter < @to }
 
+pub fn Span.contains(self, other: Span) -> Bool { @from <= other.from and other.to <= @to }
+
 pub fn Span.overlaps(self, other: Span) -> Bool { @from < other.to and other.from < @to }
 
 // Returns the first place after `from` where one of the spans starts or ends, or `limit` if that

@@ -29,6 +29,12 @@ pub fn Spot.new(clauses: [Clause], layer: Layer, condition: Condition) -> Spot {
   Spot { condition, verdict, work: verdict.need, reason: :needed }
 }
 
+pub spec fn Spot.follows(self, clauses: [Clause], layer: Layer, condition: Condition) -> Bool {
+  @condition == condition
+    and @verdict == judge(clauses, layer, condition)
+    and (@work is none or @work?.layer == layer)
+}
+
 // Whether a job of this treatment could run through here.
 pub fn Spot.has_room_for(self, treatment: Treatment) -> Bool {
   not @verdict.is_unknown() and weight_of(@work) <= treatment.weight

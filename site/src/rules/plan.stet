@@ -1,0 +1,83 @@
+// The whole of planning: cut the road, apply the clauses, join the pieces and list the jobs.
+import ./clauses { Clause }
+import ./joining
+import ./span { Meter, Span }
+import ./spot { Spot }
+import ./strip { Strip }
+import ./survey { Condition, Reading, condition_at }
+import ./treatment { Layer, Treatment }
+
+pub data Job { span: Span, treatment: Treatment }
+
+pub type Plan { pub readonly pieces: Strip<Condition>, surface: Strip<Spot>, drainage: Strip<Spot> }
+
+pub fn Plan.new(readings: [Reading], length: Meter, clauses: [Clause]) -> Plan {
+  claim never panics
+  claim every layer: Layer { result.spots(layer).length == length }
+
+  // Each meter keeps the verdict on its own readings, and gets work of its own layer.
+  claim every layer: Layer {
+    every meter in 0..length {
+      result.spots(layer).at(meter) is some(spot)
+        and spot.follows(clauses, layer, condition_at(readings, meter))
+    }
+  }
+
+  pieces = survey.cut(readings, length)
+  Plan {
+    pieces,
+    surface: plan_layer(pieces, clauses, :surface),
+    drainage: plan_layer(pieces, clauses, :drainage),
+  }
+}
+
+fn plan_layer(pieces: Strip<Condition>, clauses: [Clause], layer: Layer) -> Strip<Spot> {
+  claim result.length == pieces.length
+  claim every meter in 0..pieces.length {
+    result.at(meter) is some(spot)
+      and pieces.at(meter) is some(condition)
+      and spot.follows(clauses, layer, condition)
+  }
+
+  joining.join(pieces.map(condition => Spot(clauses, layer, condition)), clauses, layer)
+}
+
+pub fn Plan.spots(self, layer: Layer) -> read Strip<Spot> {
+  match layer {
+    :surface => @surface
+    :drainage => @drainage
+  }
+}
+
+// A job is an unbroken stretch of one treatment.
+pub fn Plan.jobs(self, layer: Layer) -> List<Job> {
+  spec spots = @spots(layer)
+
+  // The jobs are in order along the road, and don't overlap.
+  claim every j in 0..result.size {
+    every i in 0..j { result[i].span.to <= result[j].span.from }
+  }
+
+  // They have all of the work that was planned, and no other.
+  claim every meter in 0..spots.length {
+    if spots.at(meter)?.work is some(work) {
+      result.any(job => job.span.has(meter) and job.treatment == work)
+    }
+  }
+
+  claim every job in result {
+    every meter in job.span.from..job.span.to { spots.at(meter)?.work == job.treatment }
+  }
+
+  bands = @spots(layer).map(spot => spot.work).bands
+  var jobs = List<Job>()
+  for i, band in bands {
+    invariant every done in bands[..i] {
+      if done.value is some(treatment) { jobs.has(Job { span: done.span, treatment }) }
+    }
+
+    if band.value is some(treatment) { jobs.push(Job { span: band.span, treatment }) }
+  }
+
+  jobs
+}

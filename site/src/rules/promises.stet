@@ -1,0 +1,85 @@
+// The rules that a supervisor relies on, from the readings and clauses that go in to the jobs that
+// come out. Each is proved for every road, every set of clauses and every meter.
+import ./clauses { Clause }
+import ./plan { Plan }
+import ./span { Meter }
+import ./survey { Reading, condition_at }
+import ./treatment { Layer, layer_of }
+
+pub proof fn one_treatment_a_meter(
+  readings: [Reading],
+  length: Meter,
+  clauses: [Clause],
+  meter: Int,
+) {
+  spec plan = Plan(readings, length, clauses)
+  spec jobs = plan.jobs(:surface)
+
+  claim every i, a in jobs {
+    every j, b in jobs {
+      if a.span.has(meter) and b.span.has(meter) { i == j }
+    }
+  }
+
+  // The surface can't get a second treatment by way of the drainage's list.
+  claim every job in plan.jobs(:drainage) {
+    if job.span.has(meter) { job.treatment.layer == :drainage }
+  }
+}
+
+// Wherever a clause asks for a treatment, there's a job of that treatment or a heavier one.
+pub proof fn never_downgraded(
+  readings: [Reading],
+  length: Meter,
+  clauses: [Clause],
+  clause: Clause,
+  meter: Int,
+) {
+  require 0 <= meter < length
+  require clauses.has(clause) and clause.asks_for_work(condition_at(readings, meter))
+
+  spec needed = clause.treatment
+  spec plan = Plan(readings, length, clauses)
+
+  claim any job in plan.jobs(needed.layer) {
+    job.span.has(meter)
+      and job.treatment.layer == needed.layer
+      and job.treatment.weight >= needed.weight
+  }
+
+  prove plan.spots(needed.layer).at(meter)?.work is some(work)
+    and work.layer == needed.layer
+    and work.weight >= needed.weight
+}
+
+// A meter with no readings is unknown on both layers, and is in no job.
+pub proof fn unsurveyed_is_unknown(
+  readings: [Reading],
+  length: Meter,
+  clauses: [Clause],
+  layer: Layer,
+  meter: Int,
+) {
+  require 0 <= meter < length
+  require every reading in readings { not reading.span.has(meter) }
+
+  spec plan = Plan(readings, length, clauses)
+
+  claim plan.spots(layer).at(meter) is some(spot) and spot.verdict.is_unknown()
+  claim every job in plan.jobs(layer) { not job.span.has(meter) }
+}
+
+// A meter that lacks even one of a layer's readings is never called sound.
+pub proof fn sound_was_surveyed(
+  readings: [Reading],
+  length: Meter,
+  clauses: [Clause],
+  measure: survey.Measure,
+  meter: Int,
+) {
+  require every reading in readings { not (reading.measure == measure and reading.span.has(meter)) }
+
+  claim if Plan(readings, length, clauses).spots(layer_of(measure)).at(meter) is some(spot) {
+    not spot.verdict.is_surveyed and not spot.verdict.is_sound()
+  }
+}
