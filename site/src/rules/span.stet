@@ -9,6 +9,8 @@ pub type Meter = Int where 0 <= it <= longest_road
 // have no meter in common.
 pub data Span { from: Meter, to: Meter } where from < to
 
+pub const any_road = Span { from: 0, to: longest_road }
+
 pub fn Span.length(self) -> Int { @to - @from }
 
 pub fn Span.has(self, meter: Int) -> Bool { @from <= meter < @to }
@@ -16,6 +18,10 @@ pub fn Span.has(self, meter: Int) -> Bool { @from <= meter < @to }
 pub fn Span.contains(self, other: Span) -> Bool { @from <= other.from and other.to <= @to }
 
 pub fn Span.overlaps(self, other: Span) -> Bool { @from < other.to and other.from < @to }
+
+pub fn Span.meters_shared(self, other: Span) -> Meter {
+  max(0, min(@to, other.to) - max(@from, other.from))
+}
 
 // Returns the first place after `from` where one of the spans starts or ends, or `limit` if that
 // comes sooner.

@@ -1,6 +1,6 @@
 // A strip gives one value to every meter of a road. The survey's findings, the treatments and the
 // lanes of the diagram are all strips.
-import ./span { Meter, Span, next_edge }
+import ./span { Meter, Span, any_road, next_edge }
 
 pub data Band<T> { span: Span, value: T }
 
@@ -104,6 +104,7 @@ pub fn Strip.spans_where(self, is_wanted: pure fn(T) -> Bool) -> List<Span> {
   @map(is_wanted).bands.filter(band => band.value).map(band => band.span)
 }
 
-pub fn Strip.meters_where(self, is_wanted: pure fn(T) -> Bool) -> Int {
-  @bands.sum(band => if is_wanted(band.value) { band.span.length() } else { 0 })
+// Counts the meters whose values pass the test, on the whole road or only `within` a part of it.
+pub fn Strip.meters_where(self, is_wanted: pure fn(T) -> Bool, within: Span = any_road) -> Int {
+  @bands.sum(band => if is_wanted(band.value) { band.span.meters_shared(within) } else { 0 })
 }

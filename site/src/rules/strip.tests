@@ -32,4 +32,5 @@ test "stretches are found and measured across bands" {
   strip = strip_of("ab..c")
   expect strip.spans_where(it => it != '.') == [Span { from: 0, to: 2 }, Span { from: 4, to: 5 }]
   expect strip.meters_where(it => it != '.') == 3
+  expect strip.meters_where(it => it != '.', within: Span { from: 1, to: 4 }) == 1
 }

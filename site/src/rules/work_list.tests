@@ -1,0 +1,39 @@
+import ./fixtures { bridge, choose, minimum, reading }
+
+fn items() -> List<Item> {
+  readings = [
+    reading(:gravel, 0, 1000, 100),
+    reading(:gravel, 200, 300, 30),
+    reading(:gravel, 340, 400, 40),
+    reading(:gravel, 900, 1000, 0),
+    reading(:ruts, 0, 950, 10),
+    reading(:ditches, 50, 120, 80),
+  ]
+
+  clauses = [
+    choose(:new_gravel, :gravel, :under, 50),
+    choose(:ditch_cleaning, :ditches, :at_least, 30),
+    bridge(:new_gravel, 50),
+    minimum(:new_gravel, 200),
+    minimum(:ditch_cleaning, 100),
+  ]
+
+  list(Plan(readings, 1000, clauses), clauses, Gravelling { width: 5.0, allowance: 0 })
+}
+
+test "jobs are named by layer, and listed along the road" {
+  expect items().map(it => "{it.name} {it.span.from}-{it.span.to}")
+    == ["D1 50-120", "S1 200-400", "S2 800-1000"]
+}
+
+test "a job says what was added to it, and what's wrong with it" {
+  expect items().map(it => (it.bridged, it.lengthened, it.partly_surveyed, it.is_short))
+    == [(0, 0, 0, true), (40, 0, 0, false), (0, 100, 50, false)]
+}
+
+test "only new gravel has a quantity, and the total adds up the list" {
+  // S1 is 5 m × (100 × 0.12 + 40 × 0.075 + 60 × 0.11) = 108, and S2 is 5 m × (7.5 + 15) = 112.5.
+  expect items().map(it => it.gravel?.cubic_meters) == [none, some(108), some(113)]
+  expect total_gravel(items()) == Order { cubic_meters: 221, loads: 16 + 17 }
+  expect total_length(items()) == 470
+}
