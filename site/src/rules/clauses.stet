@@ -36,6 +36,11 @@ pub fn Test.passes(self, condition: Condition) -> Bool? {
   }
 }
 
+// A clause that bridges or sets a minimum has none.
+pub fn Clause.tests(self) -> List<Test> {
+  if @effect is :choose(tests) { tests } else { [] }
+}
+
 pub fn Clause.asks_for_work(self, condition: Condition) -> Bool {
   @is_on and @effect is :choose(tests) and tests.all(test => test.passes(condition) == true)
 }

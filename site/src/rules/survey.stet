@@ -26,6 +26,10 @@ pub fn Condition.amount(self, measure: Measure) -> Amount? {
   }
 }
 
+pub fn Condition.missing(self) -> List<Measure> {
+  Measure.all.filter(measure => @amount(measure) is none)
+}
+
 // Thin gravel is bad, whereas ruts and blockages are bad when they're large.
 fn Reading.severity(self) -> Int {
   if @measure == :gravel { -@amount } else { @amount }

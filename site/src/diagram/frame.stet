@@ -1,0 +1,34 @@
+// Where things go in the diagram, whose frame shows one span of the road.
+import ../rules/span { Meter, Span }
+
+// How far across the frame a place is, in percent.
+pub fn across(frame: Span, meter: Int) -> F64 {
+  F64(meter - frame.from) * 100.0 / F64(frame.length())
+}
+
+// The left edge and the width of the part of a span that shows, in percent.
+pub fn extent(frame: Span, stretch: Span) -> (F64, F64) {
+  (
+    across(frame, max(stretch.from, frame.from)),
+    across(frame, frame.from + frame.meters_shared(stretch)),
+  )
+}
+
+// Round distances to label, of which there are at most ten.
+pub fn ticks(frame: Span) -> List<Meter> {
+  steps = [10, 20, 50, 100, 200, 500, 1000, 2000, 5000, 10_000, 20_000]
+  step = steps.first_where(it => frame.length() < it * 10) else 50_000
+  var found = List<Meter>()
+  for count in frame.from.ceil_div(step)..=frame.to / step { found.push(count * step) }
+  found
+}
+
+test "a span that runs out of the frame is cut at its edge" {
+  frame = Span { from: 1000, to: 3000 }
+  expect extent(frame, Span { from: 1500, to: 2000 }) == (25.0, 25.0)
+  expect extent(frame, Span { from: 0, to: 1200 }) == (0.0, 10.0)
+  expect extent(frame, Span { from: 2000, to: 9000 }) == (50.0, 50.0)
+}
+
+expect ticks(Span { from: 130, to: 600 }) == [150, 200, 250, 300, 350, 400, 450, 500, 550, 600]
+expect ticks(span.any_road) == [0, 50_000, 100_000, 150_000, 200_000]

@@ -1,0 +1,74 @@
+.diagram {
+  --names: 8.25rem;
+  display: grid;
+  gap: 0.6rem;
+  padding: 0.8rem 1rem;
+  border: 1px solid var(--border);
+  border-radius: 10px;
+  background: var(--card);
+
+  > header { display: flex; flex-wrap: wrap; align-items: center; gap: 0.25rem 0.75rem }
+}
+
+.lanes { position: relative; display: grid; gap: 3px; user-select: none }
+.lane { display: grid; grid-template-columns: var(--names) minmax(0, 1fr); align-items: center }
+.lane-name { font-size: 0.82rem; font-weight: 550; line-height: 1; white-space: nowrap }
+.lane-name small { color: var(--muted-foreground); font-size: 0.9em; font-weight: 400 }
+.track { position: relative; height: var(--height); font-size: 0.7rem; font-variant-numeric: tabular-nums }
+
+.lane.axis { --height: 2.5rem; align-items: end }
+.lane.axis .track { border-bottom: 2px solid var(--foreground); overflow: clip }
+.lane.survey { --height: 3rem }
+.lane.survey .track { border-bottom: 1px solid var(--border) }
+.lane.needs { --height: 0.9rem; margin-top: 0.7rem }
+.lane.jobs { --height: 2rem }
+
+.tick, .landmark { position: absolute; padding-inline: 4px; border-left: 1px solid; line-height: 1.5; white-space: nowrap }
+.tick { bottom: 0; color: var(--muted-foreground) }
+.landmark { top: 0; border-left-width: 2px; background: var(--card); color: var(--primary-text); font-weight: 600 }
+.at-end { translate: -100%; border-left: 0; border-right: 1px solid }
+
+/* Each block is a container, so that its label can go when there's no room for it. */
+.block { position: absolute; top: 0; bottom: 0; container-type: inline-size; min-width: 1px }
+
+.block.mark {
+  display: grid;
+  place-items: center;
+  background: var(--tone);
+  color: var(--on-tone);
+  white-space: nowrap;
+
+  b { font-size: 0.8rem }
+  &[data-tone="unknown"] span { padding-inline: 3px; border-radius: 2px; background: var(--card) }
+}
+
+.block.reading {
+  display: flex;
+  flex-direction: column-reverse;
+  align-items: center;
+
+  i { flex: none; width: 100%; min-height: 1px; background: var(--tone, light-dark(#d9d1c4, #4a433c)) }
+  span { z-index: 1; background: var(--card); color: var(--muted-foreground); line-height: 1.2 }
+  &[data-tone] span { color: var(--foreground); font-weight: 600 }
+}
+
+.block.added { border-bottom: 4px solid var(--foreground); pointer-events: none }
+.block.doubt { background: var(--hatch); pointer-events: none }
+.track hr { position: absolute; inset-inline: 0; margin: 0; border: 0; border-top: 1px dashed; color: var(--foreground); opacity: 0.35 }
+
+@container (width < 17px) { .block b, .block.reading span { display: none } }
+@container (width < 54px) { .block.mark span { display: none } }
+@container (width < 76px) { .survey .block.mark span { display: none } }
+
+.legend {
+  display: flex;
+  flex-wrap: wrap;
+  gap: 0.15rem 0.8rem;
+  margin: 0;
+  padding: 0;
+  color: var(--muted-foreground);
+  font-size: 0.76rem;
+  list-style: none;
+
+  li { display: flex; align-items: center; gap: 0.3rem; margin: 0 }
+}
