@@ -1,5 +1,6 @@
 // Turns road survey readings into stretches of grading, new gravel and drainage work.
 import ./diagram/diagram { Diagram }
+import ./panels/job_table { JobTable }
 import ./panels/totals { Totals }
 import ./state/desk
 
@@ -14,6 +15,7 @@ view Page() {
     <main>
       <Totals/>
       <Diagram/>
+      <section class="plate lists"><h2>"Work list"</h2><JobTable/></section>
     </main>
   </div>
 }

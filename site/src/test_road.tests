@@ -80,3 +80,11 @@ pub fn style(tab: BrowserTab, target: Str, property: Str) -> Int {
   percent = rest.cut('%').0.to_float() else panic("that isn't a percentage")
   (percent * 10.0).round().to_int() else panic("that's too large")
 }
+
+// Reads back a table, with bars between the cells of each row.
+pub fn table_rows(tab: BrowserTab, table: Str) -> List<Text> {
+  width = tab.count(css("{table} thead th"))
+  tab.texts(css("{table} tbody tr:not([aria-hidden]) > *"))
+    .chunks(width)
+    .map(cells => cells.join("|"))
+}

@@ -1,11 +1,5 @@
 .diagram {
   --names: 8.25rem;
-  display: grid;
-  gap: 0.6rem;
-  padding: 0.8rem 1rem;
-  border: 1px solid var(--border);
-  border-radius: 10px;
-  background: var(--card);
 
   > header { display: flex; flex-wrap: wrap; align-items: center; gap: 0.25rem 0.75rem }
 }

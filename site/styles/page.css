@@ -25,6 +25,16 @@ html, body { background: var(--paper) }
 main { display: grid; grid-template-columns: minmax(0, 1fr); align-content: start; gap: 1rem; padding: 1rem 1.25rem 3rem }
 h2 { margin: 0; font-size: 1.05rem }
 
+.plate {
+  display: grid;
+  grid-template-columns: minmax(0, 1fr);
+  gap: 0.6rem;
+  padding: 0.8rem 1rem;
+  border: 1px solid var(--border);
+  border-radius: 10px;
+  background: var(--card);
+}
+
 .totals {
   display: grid;
   grid-template-columns: repeat(auto-fit, minmax(7rem, 1fr));

@@ -10,7 +10,7 @@ import ./lanes { JobLane, NeedLane, ReadingLane }
 pub view Diagram() {
   live shown = desk.road.span()
 
-  <section class="diagram" aria-labelledby="diagram-title">
+  <section class="plate diagram" aria-labelledby="diagram-title">
     <header><h2 id="diagram-title">"Strip diagram"</h2></header>
     <div class="lanes">
       <Axis frame={@shown}/>

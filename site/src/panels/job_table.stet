@@ -1,0 +1,70 @@
+// The work list.
+import browser
+import icons { Icon }
+import extra/data_table { column }
+import ../rules/chainage
+import ../state/desk
+import ./job_rows { JobRow }
+
+pub view JobTable() {
+  live rows = desk.jobs.map(job_rows.row)
+  live columns = [
+    column("name", "Job", sortable: false, width: 56, cell_class: "card-top"),
+    column("treatment", "Treatment", width: 156, cell_class: "card-top"),
+    column("from", "From", width: 88),
+    column("to", "To", sortable: false, width: 88),
+    column("length", "Length", width: 100),
+    column("gravel", "Gravel", width: 104),
+    column("loads", "Loads", sortable: false, width: 72),
+    column("warnings", "Notes", sortable: false, cell_class: "wrap"),
+  ]
+  live table =
+    data_table.table(@rows, job => job.name, @columns, default_sort: "from", is_paged: false)
+
+  <div class="toolbar">
+    <p class="muted">{basis()}</p>
+    <button class="small" disabled={@rows.is_empty()} on.click={download(@rows)}>
+      <Icon name={icons.download}/>"Download the work list"
+    </button>
+  </div>
+  <data_table.Table table={@table} label="Work list" class="work-list" empty={why_empty()}>
+    view cell(job, field) { <JobCell job={job} field={field}/> }
+  </data_table.Table>
+}
+
+view JobCell(job: JobRow, field: Str) {
+  match field {
+    "name" => <b>{job.name}</b>
+    "treatment" => <span class="named-tone">
+      <i class="swatch" data-tone={job.treatment}></i>{job.treatment.label}
+    </span>
+    "from" => "{chainage.write(job.from)}"
+    "to" => "{chainage.write(job.to)}"
+    "length" => "{chainage.write_length(job.length)}"
+    "gravel" => if job.gravel is some(gravel) { "{gravel.with_commas()} m³" }
+    "loads" => if job.loads is some(loads) { {loads.with_commas()} }
+    else => {
+      if not job.additions.is_empty() { <span class="muted">"{job.additions} "</span> }
+      if not job.warnings.is_empty() { <span class="warning">{job.warnings}</span> }
+    }
+  }
+}
+
+// Says what the quantities assume, since a printed list has to stand by itself.
+fn basis() -> Text {
+  it = desk.gravelling
+  "Gravel tops the road up to {it.full_depth} mm, {it.width} m wide, in a layer of at least {it.thinnest_layer} mm. "
+    + "Quantities are loose, with {it.allowance}% for compaction, in loads of {it.tipper} m³."
+}
+
+fn why_empty() -> Text {
+  if desk.readings.is_empty() {
+    "There's nothing to plan until the road has survey readings."
+  } else {
+    "No clause asks for work on the road that has been surveyed."
+  }
+}
+
+fn download(rows: List<JobRow>) {
+  Files.download(File([job_rows.to_csv(rows)], "{desk.road.name} work list.csv"))
+}

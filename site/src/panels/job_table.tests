@@ -1,0 +1,41 @@
+import csv
+import test_tabs { css }
+import ../rules/project { Project }
+import ../test_road { open_project, open_test_road, table_rows, test_project }
+
+with test_tabs
+
+test "the work list gives each job's distances, gravel and notes, along the road" {
+  expect table_rows(open_test_road(), ".work-list") == [
+    "S1|New gravel|0+100|0+400|300 m|219 m³|32|Bridges 40 m.",
+    "D1|Ditch recutting|0+150|0+300|150 m|||",
+    "D2|Ditch cleaning|0+300|0+800|500 m|||Lengthened by 450 m. No room to reach its minimum.",
+    "S2|Light grading|0+470|0+570|100 m|||Lengthened by 60 m.",
+    "S3|Heavy grading|0+700|0+780|80 m|||",
+    "S4|Light grading|0+850|0+950|100 m|||Lengthened by 50 m. 50 m is only partly surveyed.",
+  ]
+}
+
+test "lengths sort as numbers" {
+  tab = open_test_road()
+  tab.click("Length")
+  expect tab.texts(css(".work-list td b")) == ["S3", "S2", "S4", "D1", "S1", "D2"]
+}
+
+test "the downloaded list has the same jobs, in plain meters" {
+  tab = open_test_road()
+  tab.click("Download the work list")
+  file = tab.downloads()[0]
+  rows = csv.rows(file.text(), ',')
+  expect file.name == "Test road work list.csv" and rows.size == 7
+  expect rows[1].join("|") == "S1|New gravel|100|400|300|219|32|Bridges 40 m."
+  expect rows[3].join("|")
+    == "D2|Ditch cleaning|300|800|500|||Lengthened by 450 m. No room to reach its minimum."
+}
+
+test "an empty list says why it's empty" {
+  expect open_project(Project { ..test_project(), readings: [] })
+    .is_visible("There's nothing to plan until the road has survey readings.")
+  expect open_project(Project { ..test_project(), clauses: [] })
+    .is_visible("No clause asks for work on the road that has been surveyed.")
+}

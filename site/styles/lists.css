@@ -1,0 +1,12 @@
+.toolbar {
+  display: flex;
+  flex-wrap: wrap;
+  align-items: center;
+  gap: 0.5rem;
+
+  > p { flex: 1 1 20rem; margin: 0; font-size: 0.85rem }
+}
+
+.named-tone { display: inline-flex; align-items: center; gap: 0.45rem }
+.lists table { font-variant-numeric: tabular-nums }
+.lists { --background: var(--card) }
