@@ -2,6 +2,7 @@
 @import "./styles/tones.css";
 @import "./styles/page.css";
 @import "./styles/diagram.css";
+@import "./styles/clauses.css";
 @import "./styles/lists.css";
 
 /* This is the red of murram, the laterite gravel on Kenya's rural roads. */

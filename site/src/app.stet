@@ -1,21 +1,40 @@
 // Turns road survey readings into stretches of grading, new gravel and drainage work.
+import widgets/shortcuts { Command }
+import widgets/tooltips
 import ./diagram/diagram { Diagram }
+import ./panels/clause_list { ClauseList }
 import ./panels/job_table { JobTable }
+import ./panels/masthead { Masthead }
 import ./panels/totals { Totals }
 import ./state/desk
 
+type Shortcut = undo | redo
+
 view Page() {
-  <div class="page">
-    <header class="masthead">
-      <hgroup>
-        <p>"Gravel Road Treatment Rules"</p>
-        <h1>{desk.road.name}</h1>
-      </hgroup>
-    </header>
+  var listener = shortcuts.Listener()
+  live commands = [
+    Command { id: Shortcut.undo, label: "Undo", keys: "mod+z" },
+    Command { id: Shortcut.redo, label: "Redo", keys: "mod+shift+z" },
+  ]
+
+  <div
+    class="page"
+    on.keydown={if @listener.press(event, @commands) is some(shortcut) { run(shortcut) }}
+  >
+    <Masthead/>
     <main>
       <Totals/>
       <Diagram/>
+      <ClauseList/>
       <section class="plate lists"><h2>"Work list"</h2><JobTable/></section>
     </main>
+    <tooltips.Tooltips/>
   </div>
+}
+
+fn run(shortcut: Shortcut) {
+  match shortcut {
+    :undo => desk.step_back()
+    :redo => desk.step_forward()
+  }
 }

@@ -57,11 +57,11 @@
 .legend {
   display: flex;
   flex-wrap: wrap;
-  gap: 0.15rem 0.8rem;
+  gap: 0.15rem 0.6rem;
   margin: 0;
   padding: 0;
   color: var(--muted-foreground);
-  font-size: 0.76rem;
+  font-size: 0.73rem;
   list-style: none;
 
   li { display: flex; align-items: center; gap: 0.3rem; margin: 0 }

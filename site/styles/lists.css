@@ -9,4 +9,4 @@
 
 .named-tone { display: inline-flex; align-items: center; gap: 0.45rem }
 .lists table { font-variant-numeric: tabular-nums }
-.lists { --background: var(--card) }
+.lists { --background: var(--card); --row-background: var(--card) }

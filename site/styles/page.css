@@ -10,6 +10,7 @@ html, body { background: var(--paper) }
   background: var(--card);
 
   hgroup { flex: 1 1 14rem; min-width: 0; display: grid; gap: 0 }
+  .actions { display: flex; flex-wrap: wrap; gap: 0.25rem }
   h1 { margin: 0; font-size: 1.25rem; overflow-wrap: anywhere }
 
   hgroup p {
@@ -22,7 +23,34 @@ html, body { background: var(--paper) }
   }
 }
 
-main { display: grid; grid-template-columns: minmax(0, 1fr); align-content: start; gap: 1rem; padding: 1rem 1.25rem 3rem }
+main {
+  display: grid;
+  grid-template-columns: minmax(0, 1fr);
+  align-content: start;
+  gap: 0.85rem;
+  padding: 0.85rem 1.25rem 2rem;
+}
+
+/* With room for both, the clauses stay beside the diagram that they change. */
+@media screen and (width >= 1180px) {
+  main { grid-template: auto auto 1fr / 22.5rem minmax(0, 1fr); column-gap: 1rem }
+
+  .clauses {
+    position: sticky;
+    top: 0;
+    grid-area: 1 / 1 / 4;
+    align-self: start;
+    max-height: 100dvh;
+    margin: -0.85rem 0 -2rem -1.25rem;
+    padding: 0.85rem 0.75rem 5rem 1.25rem;
+    overflow-y: auto;
+    border-right: 1px solid var(--border);
+    scrollbar-width: thin;
+  }
+
+  .lists { align-self: start }
+}
+
 h2 { margin: 0; font-size: 1.05rem }
 
 .plate {

@@ -1,10 +1,15 @@
 // The project that's open, and the plan that follows from it.
 import storage
+import extra/undo
 import ../rules/example { example_project }
 import ../rules/plan { Plan }
+import ../rules/project { Project }
 import ../rules/work_list
 
-live store = storage.slot("gravel-road", example_project())
+var history = undo.History<Project>.new(max_steps: 100)
+
+// Undo mustn't erase what another tab has saved.
+live store = storage.slot("gravel-road", example_project(), on.outside_change: @history.clear())
 
 pub live project = @store.value
 pub live road = @project.road
@@ -13,3 +18,26 @@ pub live clauses = @project.clauses
 pub live gravelling = @project.gravelling
 pub live plan = Plan(@readings, @road.length, @clauses)
 pub live jobs = work_list.list(@plan, @clauses, @gravelling)
+pub live can_undo = @history.can_undo()
+pub live can_redo = @history.can_redo()
+
+// Every change goes through here, so that each is saved at once and is one step of Undo.
+pub fn change(make_change: pure fn(edit Project)) {
+  before = @store.change(it => {
+    unchanged = copy it
+    make_change(edit it)
+    unchanged
+  })
+
+  if before != @project { @history.record(before) }
+}
+
+pub fn step_back() {
+  var restored = copy @project
+  if @history.undo(edit restored) { @store.set(restored) }
+}
+
+pub fn step_forward() {
+  var restored = copy @project
+  if @history.redo(edit restored) { @store.set(restored) }
+}

@@ -1,0 +1,130 @@
+// One clause, as a sentence whose words are fields.
+import icons { Icon }
+import ../rules/clauses { Clause, Comparison, Test, Tests }
+import ../rules/span { Meter }
+import ../rules/survey { Measure }
+import ../rules/treatment { Treatment }
+import ./clause_kinds { next_test, usual_test }
+
+pub view ClauseCard(number: Int, clause: Clause, on.change: Clause, on.remove) {
+  live name = "Clause {number}"
+
+  <li class="clause" class.off={not clause.is_on} data-tone={clause.treatment}>
+    <div class="line">
+      <span class="clause-number">{number}</span>
+      <select
+        id="clause-{number}"
+        class="treatment"
+        aria-label="{@name} treatment"
+        value={clause.treatment}
+        on.change={on.change(Clause { ..clause, treatment: value })}
+      >
+        for work in Treatment.all { <option value={work.name}>{work.label}</option> }
+      </select>
+      <input
+        type="checkbox"
+        role="switch"
+        aria-label="{@name} is on"
+        checked={clause.is_on}
+        on.change={on.change(Clause { ..clause, is_on: checked })}
+      />
+      <button class="ghost icon small" aria-label="Delete clause {number}" on.click={on.remove()}>
+        <Icon name={icons.trash_2}/>
+      </button>
+    </div>
+    match clause.effect {
+      :choose(tests) => <TestLines
+        name={@name}
+        tests={tests}
+        on.change={on.change(Clause { ..clause, effect: :choose(value) })}
+      />
+      :bridge(gap) => <LengthLine
+        words="across gaps of up to"
+        label="{@name} gap"
+        length={gap}
+        on.change={on.change(Clause { ..clause, effect: :bridge(value) })}
+      />
+      :minimum(length) => <LengthLine
+        words="in jobs of at least"
+        label="{@name} minimum"
+        length={length}
+        on.change={on.change(Clause { ..clause, effect: :minimum(value) })}
+      />
+    }
+  </li>
+}
+
+view TestLines(name: Str, tests: Tests, on.change: Tests) {
+  fn set(index: Int, test: Test?) {
+    var changed: List<Test> = tests
+    if test is some(kept) { changed[index] = kept } else { _ = changed.remove(index) }
+    on.change(changed)
+  }
+
+  for index, test in tests key index {
+    label = "{name} test {index + 1}"
+    <div class="line">
+      <span class="joiner">
+        if index == 0 { "if" } else { "and" }
+      </span>
+      <TestFields label={label} test={test} on.change={set(index, value)}/>
+      if index == 0 {
+        <button
+          class="ghost icon small"
+          aria-label="Add a test to {name.lower_ascii()}"
+          data-tip="Add another test"
+          on.click={on.change(tests + [next_test(tests)])}
+        >
+          <Icon name={icons.plus}/>
+        </button>
+      } else {
+        <button
+          class="ghost icon small"
+          aria-label="Remove {label.lower_ascii()}"
+          data-tip="Remove this test"
+          on.click={set(index, none)}
+        >
+          <Icon name={icons.x}/>
+        </button>
+      }
+    </div>
+  }
+}
+
+// Another measure brings its own usual test, since a limit for ruts means nothing for ditches.
+view TestFields(label: Str, test: Test, on.change: Test) {
+  <select
+    class="measure"
+    aria-label="{label} measure"
+    value={test.measure}
+    on.change={on.change(usual_test(value))}
+  >
+    for measure in Measure.all { <option value={measure.name}>{measure.label}</option> }
+  </select>
+  <select
+    aria-label="{label} comparison"
+    value={test.comparison}
+    on.change={on.change(Test { ..test, comparison: value })}
+  >
+    for comparison in Comparison.all {
+      <option value={comparison.name}>{comparison.label}</option>
+    }
+  </select>
+  <input
+    type="number"
+    min="0"
+    max={test.measure.limit}
+    aria-label="{label} amount"
+    value={test.amount}
+    on.change={on.change(Test { ..test, amount: value })}
+  />
+  <span class="unit">{test.measure.unit}</span>
+}
+
+view LengthLine(words: Str, label: Str, length: Meter, on.change: Meter) {
+  <div class="line length">
+    {words}
+    <input type="number" min="0" aria-label={label} value={length} on.change={on.change(value)}/>
+    "m"
+  </div>
+}

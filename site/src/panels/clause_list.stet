@@ -1,0 +1,44 @@
+// The clauses, under a heading for each kind.
+import icons { Icon }
+import ../rules/clauses { Clause }
+import ../state/desk
+import ./clause_card { ClauseCard }
+import ./clause_kinds { Kind, kind_of, new_clause }
+
+pub view ClauseList() {
+  <section class="clauses" aria-label="Clauses">
+    for kind in Kind.all {
+      <section>
+        <h2>{kind.title}</h2>
+        <p class="muted">{kind.hint}</p>
+        <ul tabindex="-1">
+          for index, clause in desk.clauses key index {
+            if kind_of(clause) != kind { continue }
+            <ClauseCard
+              number={index + 1}
+              clause={clause}
+              on.change={replace_clause(index, value)}
+              on.remove={remove(index)}
+            />
+          }
+        </ul>
+        <button class="small ghost" on.click={add(kind)}>
+          <Icon name={icons.plus}/>{kind.adding}
+        </button>
+      </section>
+    }
+  </section>
+}
+
+// The clause goes after the others of its kind, so that the numbers still count down the page.
+fn add(kind: Kind) {
+  index = desk.clauses.count(clause => Int(kind_of(clause)) <= Int(kind))
+  desk.change(it => it.clauses.insert(index, new_clause(kind)))
+  Window.focus("clause-{index + 1}")
+}
+
+fn replace_clause(index: Int, clause: Clause) { desk.change(it => it.clauses[index] = clause) }
+
+fn remove(index: Int) {
+  desk.change(it => { _ = it.clauses.remove(index) })
+}
