@@ -21,6 +21,7 @@
   background: var(--card);
   font-size: 0.85rem;
 
+  &:hover, &:focus-within { border-color: var(--foreground) }
   &.off { border-style: dashed; background: none; color: var(--muted-foreground) }
   &.off .clause-number { background: var(--muted); color: inherit }
   .line { display: flex; align-items: center; gap: 0.25rem }
@@ -50,6 +51,7 @@
   input[type="number"] { flex: none; width: 2.6rem; text-align: right; appearance: textfield }
   input::-webkit-inner-spin-button { display: none }
   .length input[type="number"] { width: 3.8rem }
+  .effect { margin: 0 0 0 1.85rem; color: var(--muted-foreground); font-size: 0.78rem; line-height: 1.3 }
   .joiner { flex: none; width: 1.6rem; text-align: center }
   .unit { flex: none; width: 1.45rem }
 }

@@ -50,6 +50,9 @@
 .block.doubt { background: var(--hatch); pointer-events: none }
 .track hr { position: absolute; inset-inline: 0; margin: 0; border: 0; border-top: 1px dashed; color: var(--foreground); opacity: 0.35 }
 
+.over-lanes { position: absolute; inset: 2.6rem 0 0 var(--names); --height: 100%; pointer-events: none }
+.block.spotlight { top: -2px; bottom: -4px; border-radius: 3px; outline: 2px solid var(--foreground) }
+
 @container (width < 17px) { .block b, .block.reading span { display: none } }
 @container (width < 54px) { .block.mark span { display: none } }
 @container (width < 76px) { .survey .block.mark span { display: none } }

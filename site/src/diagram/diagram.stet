@@ -4,8 +4,9 @@ import ../rules/span { Span }
 import ../rules/survey { Measure }
 import ../rules/treatment { Layer, Treatment }
 import ../state/desk
+import ../state/spotlight
 import ./frame { across, ticks }
-import ./lanes { JobLane, NeedLane, ReadingLane }
+import ./lanes { JobLane, NeedLane, Overlay, ReadingLane }
 
 pub view Diagram() {
   live shown = desk.road.span()
@@ -27,6 +28,11 @@ pub view Diagram() {
           <JobLane layer={layer} frame={@shown}/>
         </Lane>
       }
+      <div class="over-lanes">
+        <div class="track">
+          <Overlay frame={@shown} spans={spotlight.stretches} class="spotlight"/>
+        </div>
+      </div>
     </div>
     <Legend/>
   </section>

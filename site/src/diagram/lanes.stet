@@ -70,7 +70,7 @@ view Doubts(layer: Layer, frame: Span) {
   <Overlay frame={frame} spans={@spans} class="doubt"/>
 }
 
-view Overlay(frame: Span, spans: List<Span>, class: Literal) {
+pub view Overlay(frame: Span, spans: List<Span>, class: Literal) {
   for stretch in spans key stretch.from {
     if stretch.overlaps(frame) { <Block frame={frame} span={stretch} class={class}/> }
   }

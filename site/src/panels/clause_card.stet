@@ -1,15 +1,18 @@
 // One clause, as a sentence whose words are fields.
 import icons { Icon }
+import ../rules/chainage { write_length }
+import ../rules/reach
+import ../state/desk
 import ../rules/clauses { Clause, Comparison, Test, Tests }
 import ../rules/span { Meter }
 import ../rules/survey { Measure }
 import ../rules/treatment { Treatment }
 import ./clause_kinds { next_test, usual_test }
 
-pub view ClauseCard(number: Int, clause: Clause, on.change: Clause, on.remove) {
+pub view ClauseCard(number: Int, clause: Clause, on.change: Clause, on.remove, ...li) {
   live name = "Clause {number}"
 
-  <li class="clause" class.off={not clause.is_on} data-tone={clause.treatment}>
+  <li class="clause" class.off={not clause.is_on} data-tone={clause.treatment} ...>
     <div class="line">
       <span class="clause-number">{number}</span>
       <select
@@ -51,7 +54,27 @@ pub view ClauseCard(number: Int, clause: Clause, on.change: Clause, on.remove) {
         on.change={on.change(Clause { ..clause, effect: :minimum(value) })}
       />
     }
+    <p class="effect">{describe_effect(clause)}</p>
   </li>
+}
+
+fn describe_effect(clause: Clause) -> Text {
+  if not clause.is_on { return "Switched off." }
+  if reach.is_overruled(desk.clauses, clause) {
+    return "A clause with a greater length overrules this."
+  }
+
+  meters = reach.stretches(desk.plan, desk.clauses, clause).sum(stretch => stretch.length())
+  if clause.effect is not :choose(_) {
+    return if meters == 0 { "Adds nothing on this road." } else { "Adds {write_length(meters)}." }
+  }
+
+  match (meters, reach.meters_outweighed(desk.plan, clause)) {
+    (0, 0) => "Matches nothing on this road."
+    (_, 0) => "Chooses {write_length(meters)}."
+    (0, _) => "Heavier work wins wherever this matches."
+    (_, lost) => "Chooses {write_length(meters)}. Heavier work wins {write_length(lost)} more."
+  }
 }
 
 view TestLines(name: Str, tests: Tests, on.change: Tests) {

@@ -2,6 +2,7 @@
 import icons { Icon }
 import ../rules/clauses { Clause }
 import ../state/desk
+import ../state/spotlight
 import ./clause_card { ClauseCard }
 import ./clause_kinds { Kind, kind_of, new_clause }
 
@@ -19,6 +20,10 @@ pub view ClauseList() {
               clause={clause}
               on.change={replace_clause(index, value)}
               on.remove={remove(index)}
+              on.pointerenter={spotlight.point_at(index)}
+              on.pointerleave={spotlight.point_at(none)}
+              on.focusin={spotlight.focus_on(index)}
+              on.focusout={spotlight.focus_on(none)}
             />
           }
         </ul>
@@ -40,5 +45,8 @@ fn add(kind: Kind) {
 fn replace_clause(index: Int, clause: Clause) { desk.change(it => it.clauses[index] = clause) }
 
 fn remove(index: Int) {
+  // A card that has gone can't say that the pointer or the focus has left it.
+  spotlight.point_at(none)
+  spotlight.focus_on(none)
   desk.change(it => { _ = it.clauses.remove(index) })
 }

@@ -80,3 +80,42 @@ test "two tabs keep each other's changes, and neither can undo the other's" {
   expect first.count(css(".clause")) == 6 and second.count(css(".clause")) == 6
   expect first.is_disabled("Undo") and second.is_enabled("Undo")
 }
+
+test "each clause says what it does to this road" {
+  tab = open_test_road()
+  expect tab.texts(css(".effect")) == [
+    "Chooses 260 m.",
+    "Chooses 80 m.",
+    "Chooses 90 m. Heavier work wins 80 m more.",
+    "Chooses 150 m.",
+    "Chooses 50 m. Heavier work wins 150 m more.",
+    "Adds 40 m.",
+    "Adds 110 m.",
+    "Adds 450 m.",
+  ]
+}
+
+test "a clause that does nothing says why" {
+  tab = open_test_road()
+  enter(tab, "Clause 1 test 1 amount", "10")
+  enter(tab, "Clause 3 test 1 amount", "55")
+  tab.click("Clause 4 is on")
+  tab.type("Clause 7 treatment", "Ditch cleaning")
+  effects = tab.texts(css(".effect"))
+  expect effects[0] == "Matches nothing on this road."
+  expect effects[2] == "Heavier work wins wherever this matches."
+  expect effects[3] == "Switched off."
+  expect effects[5] == "Adds nothing on this road."
+  expect effects[6] == "A clause with a greater length overrules this."
+}
+
+test "the diagram outlines the stretches of the clause that's pointed at, or else being edited" {
+  tab = open_test_road()
+  tab.focus("Clause 3 treatment")
+  expect drawn(tab, ".over-lanes", class: "spotlight") == ["500-540", "900-950"]
+  tab.hover("Clause 6 gap")
+  expect drawn(tab, ".over-lanes", class: "spotlight") == ["200-240"]
+  tab.click("Delete clause 6")
+  tab.click(css("h1"))
+  expect drawn(tab, ".over-lanes", class: "spotlight").is_empty()
+}

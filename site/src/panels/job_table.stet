@@ -14,8 +14,8 @@ pub view JobTable() {
     column("from", "From", width: 88),
     column("to", "To", sortable: false, width: 88),
     column("length", "Length", width: 100),
-    column("gravel", "Gravel", numeric: true, width: 104),
-    column("loads", "Loads", sortable: false, numeric: true, width: 72),
+    column("gravel", "Gravel", width: 104, numeric: true),
+    column("loads", "Loads", sortable: false, width: 72, numeric: true),
     column("warnings", "Notes", sortable: false, cell_class: "wrap"),
   ]
   live table =
