@@ -88,3 +88,9 @@ pub fn table_rows(tab: BrowserTab, table: Str) -> List<Text> {
     .chunks(width)
     .map(cells => cells.join("|"))
 }
+
+// Moves the mouse along the diagram while all of the test road shows. `y` is pixels from its top.
+pub fn point_at_meter(tab: BrowserTab, meter: Int, y: F64 = 200.0) {
+  width = tab.bounding_box("Place on the road").width
+  tab.point_at("Place on the road", F64(meter) * width / 1000.0, y)
+}

@@ -2,6 +2,7 @@
   --names: 8.25rem;
 
   > header { display: flex; flex-wrap: wrap; align-items: center; gap: 0.25rem 0.75rem }
+  > header p { flex: 1 1 12rem; margin: 0; font-size: 0.82rem }
 }
 
 .lanes { position: relative; display: grid; gap: 3px; user-select: none }
@@ -42,7 +43,7 @@
   align-items: center;
 
   i { flex: none; width: 100%; min-height: 1px; background: var(--tone, light-dark(#d9d1c4, #4a433c)) }
-  span { z-index: 1; background: var(--card); color: var(--muted-foreground); line-height: 1.2 }
+  span { background: var(--card); color: var(--muted-foreground); line-height: 1.2 }
   &[data-tone] span { color: var(--foreground); font-weight: 600 }
 }
 
@@ -50,8 +51,27 @@
 .block.doubt { background: var(--hatch); pointer-events: none }
 .track hr { position: absolute; inset-inline: 0; margin: 0; border: 0; border-top: 1px dashed; color: var(--foreground); opacity: 0.35 }
 
-.over-lanes { position: absolute; inset: 2.6rem 0 0 var(--names); --height: 100%; pointer-events: none }
-.block.spotlight { top: -2px; bottom: -4px; border-radius: 3px; outline: 2px solid var(--foreground) }
+.over-lanes { position: absolute; inset: 2.6rem 0 0 var(--names); --height: 100%; cursor: crosshair; touch-action: pan-y }
+.cursor { position: absolute; top: 0; bottom: -3px; border-left: 1.5px solid var(--foreground) }
+
+.cursor b {
+  position: absolute;
+  bottom: 100%;
+  padding: 0 0.35rem;
+  border-radius: 4px;
+  background: var(--foreground);
+  color: var(--card);
+  line-height: 1.15rem;
+  translate: -50%;
+}
+
+
+.block.spotlight {
+  bottom: -5px;
+  border-block: 4px solid var(--foreground);
+  background: light-dark(#3b2a1a1f, #ffffff24);
+  box-shadow: 0 0 0 0.5px var(--foreground);
+}
 
 @container (width < 17px) { .block b, .block.reading span { display: none } }
 @container (width < 54px) { .block.mark span { display: none } }
@@ -64,8 +84,27 @@
   margin: 0;
   padding: 0;
   color: var(--muted-foreground);
-  font-size: 0.73rem;
+  font-size: 0.72rem;
   list-style: none;
 
   li { display: flex; align-items: center; gap: 0.3rem; margin: 0 }
+}
+
+/* Its height is set, so that the page doesn't jump as the pointer moves along the road. */
+.inspector {
+  display: grid;
+  grid-template-columns: minmax(0, 1.35fr) minmax(0, 1fr) minmax(0, 1fr);
+  gap: 0.6rem 1rem;
+  min-height: 5.9rem;
+  padding: 0.55rem 0.75rem;
+  border-radius: 8px;
+  background: var(--paper);
+  font-size: 0.85rem;
+  line-height: 1.35;
+
+  dl { display: grid; align-content: start; gap: 0.2rem; margin: 0 }
+  dl div { display: grid; grid-template-columns: 6.1rem 1fr }
+  dt, dd, p { margin: 0; font-size: inherit }
+  small, p { color: var(--muted-foreground) }
+  h3 { margin: 0 0 0.15rem; font-size: 0.9rem }
 }

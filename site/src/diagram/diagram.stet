@@ -3,39 +3,71 @@ import ../rules/chainage
 import ../rules/span { Span }
 import ../rules/survey { Measure }
 import ../rules/treatment { Layer, Treatment }
+import ../state/cursor
 import ../state/desk
 import ../state/spotlight
-import ./frame { across, ticks }
+import ./frame { across, meter_at, ticks }
+import ./inspector { Inspector }
 import ./lanes { JobLane, NeedLane, Overlay, ReadingLane }
 
 pub view Diagram() {
-  live shown = desk.road.span()
-
   <section class="plate diagram" aria-labelledby="diagram-title">
-    <header><h2 id="diagram-title">"Strip diagram"</h2></header>
-    <div class="lanes">
-      <Axis frame={@shown}/>
-      for measure in Measure.all {
-        <Lane class="survey {measure.name}" label={measure.label} detail={measure.unit}>
-          <ReadingLane measure={measure} frame={@shown}/>
-        </Lane>
-      }
-      for layer in Layer.all {
-        <Lane class="needs {layer.name}" label={layer.label} detail="needs">
-          <NeedLane layer={layer} frame={@shown}/>
-        </Lane>
-        <Lane class="jobs {layer.name}" label={layer.label} detail="jobs">
-          <JobLane layer={layer} frame={@shown}/>
-        </Lane>
-      }
-      <div class="over-lanes">
-        <div class="track">
-          <Overlay frame={@shown} spans={spotlight.stretches} class="spotlight"/>
-        </div>
-      </div>
-    </div>
+    <header>
+      <h2 id="diagram-title">"Strip diagram"</h2>
+      <p class="muted">"Point at the road to see why it gets its work."</p>
+    </header>
+    <Lanes frame={desk.road.span()}/>
     <Legend/>
+    <Inspector meter={cursor.meter}/>
   </section>
+}
+
+view Lanes(frame: Span) {
+  <div class="lanes">
+    <Axis frame={frame}/>
+    for measure in Measure.all {
+      <Lane class="survey {measure.name}" label={measure.label} detail={measure.unit}>
+        <ReadingLane measure={measure} frame={frame}/>
+      </Lane>
+    }
+    for layer in Layer.all {
+      <Lane class="needs {layer.name}" label={layer.label} detail="needs">
+        <NeedLane layer={layer} frame={frame}/>
+      </Lane>
+      <Lane class="jobs {layer.name}" label={layer.label} detail="jobs">
+        <JobLane layer={layer} frame={frame}/>
+      </Lane>
+    }
+    <Glass frame={frame}/>
+  </div>
+}
+
+// This lies over all the lanes. It hears the pointer and the keys, and carries the cursor.
+view Glass(frame: Span) {
+  <div
+    class="over-lanes"
+    role="slider"
+    tabindex="0"
+    aria-label="Place on the road"
+    aria-valuemin="0"
+    aria-valuemax={desk.road.length}
+    aria-valuenow={cursor.meter}
+    aria-valuetext={chainage.write(cursor.meter)}
+    on.pointermove={cursor.hover(meter_at(frame, event.x, event.width))}
+    on.pointerleave={cursor.hover(none)}
+    on.click={cursor.pin(meter_at(frame, event.x, event.width))}
+    on.keydown.left.prevent={cursor.step_back()}
+    on.keydown.right.prevent={cursor.step_forward()}
+  >
+    <div class="track">
+      <Overlay frame={frame} spans={spotlight.stretches} class="spotlight"/>
+      if frame.has(cursor.meter) {
+        <span class="cursor" style.left="{across(frame, cursor.meter).round_to(3)}%">
+          <b>{chainage.write(cursor.meter)}</b>
+        </span>
+      }
+    </div>
+  </div>
 }
 
 view Lane(label: Str, detail: Str, children: view(), ...div) {
@@ -70,7 +102,7 @@ view Legend() {
     }
     <li><i class="swatch" data-tone="sound"></i>"Sound"</li>
     <li><i class="swatch" data-tone="unknown"></i>"Unknown"</li>
-    <li><i class="swatch added"></i>"Added by joining"</li>
+    <li><i class="swatch added"></i>"Added to join"</li>
     <li><i class="swatch doubt"></i>"Partly surveyed"</li>
   </ul>
 }

@@ -6,6 +6,12 @@ pub fn across(frame: Span, meter: Int) -> F64 {
   F64(meter - frame.from) * 100.0 / F64(frame.length())
 }
 
+// The meter under a pointer that's `x` pixels along a lane, or the nearest one if it's outside.
+pub fn meter_at(frame: Span, x: F64, width: F64) -> Meter {
+  offset = (x / max(width, 1.0) * F64(frame.length())).floor()
+  frame.from + offset.to_int_clamped(0, frame.length() - 1)
+}
+
 // The left edge and the width of the part of a span that shows, in percent.
 pub fn extent(frame: Span, stretch: Span) -> (F64, F64) {
   (

@@ -1,5 +1,4 @@
 // The diagram's lanes, each of which draws one strip of the plan.
-import ../rules/chainage
 import ../rules/span { Span }
 import ../rules/survey { Measure }
 import ../rules/treatment { Layer }
@@ -77,15 +76,7 @@ pub view Overlay(frame: Span, spans: List<Span>, class: Literal) {
 }
 
 view MarkBlock(frame: Span, span: Span, mark: Mark, children: view()) {
-  <Block
-    frame={frame}
-    span={span}
-    class="mark"
-    data-tone={mark.tone()}
-    title="{mark.label()}, {chainage.write_span(span)}"
-  >
-    children()
-  </Block>
+  <Block frame={frame} span={span} class="mark" data-tone={mark.tone()}>children()</Block>
 }
 
 view Block(frame: Span, span: Span, children: view(), ...div) {

@@ -12,6 +12,11 @@ pub table Measure | label: Str       | unit: Str | limit: Int {
 
 pub type Amount = Int where 0 <= it <= 500, "Give a whole number from 0 to 500."
 
+// Writes an amount with its unit, as in "40 mm" or "75%".
+pub fn Measure.write(self, amount: Amount) -> Text {
+  if @unit == "%" { "{amount}%" } else { "{amount} {@unit}" }
+}
+
 pub data Reading { measure: Measure, span: Span, amount: Amount, date: time.Date }
   where amount <= measure.limit
 
