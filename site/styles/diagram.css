@@ -77,6 +77,9 @@
 @container (width < 54px) { .block.mark span { display: none } }
 @container (width < 76px) { .survey .block.mark span { display: none } }
 
+.zoom-buttons { display: flex; margin-block: -0.25rem }
+.lane.zoom { margin-block: -0.3rem; font-variant-numeric: tabular-nums }
+
 .legend {
   display: flex;
   flex-wrap: wrap;

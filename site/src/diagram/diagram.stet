@@ -9,14 +9,17 @@ import ../state/spotlight
 import ./frame { across, meter_at, ticks }
 import ./inspector { Inspector }
 import ./lanes { JobLane, NeedLane, Overlay, ReadingLane }
+import ./zoom { ZoomButtons, ZoomSlider }
 
 pub view Diagram() {
-  <section class="plate diagram" aria-labelledby="diagram-title">
+  <section id="diagram" class="plate diagram" aria-labelledby="diagram-title">
     <header>
       <h2 id="diagram-title">"Strip diagram"</h2>
       <p class="muted">"Point at the road to see why it gets its work."</p>
+      <ZoomButtons/>
     </header>
-    <Lanes frame={desk.road.span()}/>
+    <Lanes frame={zoom.shown}/>
+    <ZoomSlider/>
     <Legend/>
     <Inspector meter={cursor.meter}/>
   </section>
@@ -56,8 +59,14 @@ view Glass(frame: Span) {
     on.pointermove={cursor.hover(meter_at(frame, event.x, event.width))}
     on.pointerleave={cursor.hover(none)}
     on.click={cursor.pin(meter_at(frame, event.x, event.width))}
-    on.keydown.left.prevent={cursor.step_back()}
-    on.keydown.right.prevent={cursor.step_forward()}
+    on.keydown.left.prevent={
+      cursor.step_back()
+      zoom.follow_cursor()
+    }
+    on.keydown.right.prevent={
+      cursor.step_forward()
+      zoom.follow_cursor()
+    }
   >
     <div class="track">
       <Overlay frame={frame} spans={spotlight.stretches} class="spotlight"/>

@@ -1,6 +1,20 @@
 // Where things go in the diagram, whose frame shows one span of the road.
 import ../rules/span { Meter, Span }
 
+pub const narrowest = 50
+
+// Returns the frame that's nearest to the one asked for, on the road and wide enough to draw.
+pub fn fit(from: Int, to: Int, road: Span) -> Span {
+  claim road.contains(result) and result.length() >= min(narrowest, road.length())
+  claim if road.from <= from and to <= road.to and to - from >= narrowest {
+    result.from == from and result.to == to
+  }
+
+  length = min(max(to - from, narrowest), road.length())
+  start = from.clamp(road.from, road.to - length)
+  Span { from: start, to: start + length }
+}
+
 // How far across the frame a place is, in percent.
 pub fn across(frame: Span, meter: Int) -> F64 {
   F64(meter - frame.from) * 100.0 / F64(frame.length())

@@ -2,7 +2,9 @@
 import browser
 import icons { Icon }
 import extra/data_table { column }
+import ../diagram/zoom
 import ../rules/chainage
+import ../rules/span { Span }
 import ../state/desk
 import ./job_rows { JobRow }
 
@@ -34,7 +36,13 @@ pub view JobTable() {
 
 view JobCell(job: JobRow, field: Str) {
   match field {
-    "name" => <b>{job.name}</b>
+    "name" => <button
+      class="link"
+      aria-label="Show {job.name} in the diagram"
+      on.click={zoom.show(Span { from: job.from, to: job.to })}
+    >
+      <b>{job.name}</b>
+    </button>
     "treatment" => <span class="named-tone">
       <i class="swatch" data-tone={job.treatment}></i>{job.treatment.label}
     </span>

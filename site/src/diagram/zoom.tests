@@ -1,0 +1,45 @@
+import test_tabs { BrowserTab, css }
+import ../test_road { drawn, open_test_road }
+
+with test_tabs
+
+fn showing(tab: BrowserTab) -> Text { tab.texts(css(".zoom .lane-name"))[0] }
+
+test "zooming in closes on the cursor, and stretches what's drawn" {
+  tab = open_test_road()
+  expect tab.is_disabled("Zoom out") and tab.is_disabled("Whole road")
+  tab.click("Zoom in")
+  expect showing(tab) == "0+000 to 0+500"
+  expect drawn(tab, ".jobs.surface")
+    == ["sound 0-200", "new_gravel 200-800", "sound 800-940", "light_grading 940-1000"]
+  tab.click("Zoom in")
+  expect showing(tab) == "0+125 to 0+375"
+  expect tab.texts(css(".tick")) == ["0+150", "0+200", "0+250", "0+300", "0+350"]
+  tab.click("Zoom out")
+  expect showing(tab) == "0+000 to 0+500"
+  tab.click("Whole road")
+  expect showing(tab) == "0+000 to 1+000"
+}
+
+test "the slider picks a part, which is never too narrow to draw" {
+  tab = open_test_road()
+  tab.type("Show from", "600")
+  expect showing(tab) == "0+600 to 1+000"
+  tab.type("Show from", "1000")
+  expect showing(tab) == "0+950 to 1+000" and tab.is_disabled("Zoom in")
+  expect drawn(tab, ".jobs.surface") == ["unknown 0-1000"]
+}
+
+test "a job's name in the work list shows it in the diagram" {
+  tab = open_test_road()
+  tab.click("Show S3 in the diagram")
+  expect showing(tab) == "0+620 to 0+860"
+  expect tab.texts(css(".outcome h3"))[0] == "S3: Heavy grading"
+}
+
+test "the diagram follows a cursor that the keys take out of sight" {
+  tab = open_test_road()
+  tab.type("Show to", "280")
+  tab.press_in("Place on the road", "right")
+  expect showing(tab) == "0+160 to 0+440" and tab.texts(css(".cursor")) == ["0+300"]
+}
