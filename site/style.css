@@ -4,6 +4,7 @@
 @import "./styles/diagram.css";
 @import "./styles/clauses.css";
 @import "./styles/lists.css";
+@import "./styles/forms.css";
 
 /* This is the red of murram, the laterite gravel on Kenya's rural roads. */
 @palette { color: #a8431c; gray: warm }

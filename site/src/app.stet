@@ -3,7 +3,8 @@ import widgets/shortcuts { Command }
 import widgets/tooltips
 import ./diagram/diagram { Diagram }
 import ./panels/clause_list { ClauseList }
-import ./panels/job_table { JobTable }
+import ./forms/reading_form { ReadingDialog }
+import ./panels/lists { Lists }
 import ./panels/masthead { Masthead }
 import ./panels/totals { Totals }
 import ./state/desk
@@ -26,8 +27,9 @@ view Page() {
       <Totals/>
       <Diagram/>
       <ClauseList/>
-      <section class="plate lists"><h2>"Work list"</h2><JobTable/></section>
+      <Lists/>
     </main>
+    <ReadingDialog/>
     <tooltips.Tooltips/>
   </div>
 }

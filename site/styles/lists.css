@@ -10,3 +10,5 @@
 .named-tone { display: inline-flex; align-items: center; gap: 0.45rem }
 .lists table { font-variant-numeric: tabular-nums }
 .lists { --background: var(--card); --row-background: var(--card) }
+.lists [role="tabpanel"] { display: grid; grid-template-columns: minmax(0, 1fr); gap: 0.6rem; margin: 0; padding: 0 }
+.lists [role="tab"] { font-weight: 600 }

@@ -21,3 +21,12 @@ pub data Project {
 pub Project is Json
 
 pub fn Road.span(self) -> Span { Span { from: 0, to: @length } }
+
+// A reading that's already there isn't added again, so it's safe to enter a survey twice.
+pub fn Project.add_reading(edit self, reading: Reading) {
+  if not @readings.has(reading) { @readings.push(reading) }
+}
+
+pub fn Project.remove_reading(edit self, reading: Reading) {
+  @readings.retain(other => other != reading)
+}

@@ -1,5 +1,7 @@
 // The project that's open, and the plan that follows from it.
+import locale
 import storage
+import time
 import extra/undo
 import ../rules/example { example_project }
 import ../rules/plan { Plan }
@@ -40,4 +42,9 @@ pub fn step_back() {
 pub fn step_forward() {
   var restored = copy @project
   if @history.redo(edit restored) { @store.set(restored) }
+}
+
+pub fn today() -> time.Date {
+  now = Clock.now()
+  locale.local_date(now) else time.date(now)
 }

@@ -1,0 +1,31 @@
+// The tabs under the diagram.
+import widgets/tabs
+import ./job_table { JobTable }
+import ./reading_table { ReadingTable }
+
+pub table Tab | title: Str {
+  jobs        | "Work list"
+  readings    | "Readings"
+}
+
+var selected = Tab.jobs
+
+pub view Lists() {
+  <section class="plate lists">
+    <tabs.Tabs
+      id="lists"
+      aria-label="Lists"
+      items={Tab.all}
+      selected={@selected}
+      on.select={@selected = value}
+    >
+      view label(tab) { "{tab.title}" }
+    </tabs.Tabs>
+    <tabs.Panel id="lists">
+      match @selected {
+        :jobs => <JobTable/>
+        :readings => <ReadingTable/>
+      }
+    </tabs.Panel>
+  </section>
+}

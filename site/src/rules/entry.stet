@@ -1,0 +1,64 @@
+// A reading as a person typed it, in a form or in a spreadsheet.
+import time
+import ./chainage
+import ./span { Meter, Span }
+import ./survey { Measure, Reading }
+
+pub data Entry {
+  measure: Measure,
+  from: Text = "",
+  to: Text = "",
+  amount: Text = "",
+  date: Text = "",
+}
+
+// What's wrong with something that was typed, in a sentence for whoever typed it.
+pub data Mistake { text: Text }
+
+pub fn Entry.of(reading: Reading) -> Entry {
+  Entry {
+    measure: reading.measure,
+    from: chainage.write(reading.span.from),
+    to: chainage.write(reading.span.to),
+    amount: "{reading.amount}",
+    date: "{reading.date}",
+  }
+}
+
+pub fn Entry.read(self, road_length: Meter, today: time.Date) -> Reading fails Mistake {
+  // A reading with a mistyped year would overrule every survey until that year came.
+  claim if succeeds { result.date <= today and result.span.to <= road_length }
+
+  (from, to) = (read_place(@from, "start"), read_place(@to, "end"))
+  if to <= from {
+    fail Mistake { text: "The end has to be further along than the start." }
+  }
+
+  if to > road_length {
+    fail Mistake { text: "The road ends at {chainage.write(road_length)}." }
+  }
+
+  amount = @amount.trim().to_int() else -1
+  if amount < 0 or amount > @measure.limit {
+    fail Mistake {
+      text: "{@measure.label} has to be a whole number, from 0 to {@measure.write(@measure.limit)}.",
+    }
+  }
+
+  date = read_date(@date.trim()) else fail Mistake { text: "Give the day of the survey." }
+  if date > today {
+    fail Mistake { text: "The day of the survey is in the future." }
+  }
+
+  Reading { measure: @measure, span: Span { from, to }, amount, date }
+}
+
+pub fn read_place(text: Str, name: Str) -> Meter fails Mistake {
+  chainage.read(text) else fail Mistake { text: "Write the {name} as 2+350, 2350 or 2.35 km." }
+}
+
+// A spreadsheet in Kenya saves dates with the day first, as in 14/10/2026.
+fn read_date(text: Str) -> time.Date? {
+  [day, month, year] = text.split('/').list() else return time.Date.parse(text)
+  time.Date.parse("{year}-{month.pad_start(2, fill: '0')}-{day.pad_start(2, fill: '0')}")
+}

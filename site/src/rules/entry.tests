@@ -1,0 +1,41 @@
+import ./fixtures { reading }
+
+const good = Entry {
+  measure: :ditches,
+  from: "0+100",
+  to: "1 km",
+  amount: " 100",
+  date: "2026-11-09",
+}
+
+fn read_on_the_ninth(entry: Entry) -> Reading {
+  entry.read(1000, time.Date.of(2026, 11, 9) else panic("that's a date"))
+}
+
+fn mistake(entry: Entry) -> Text {
+  _ = read_on_the_ninth(entry) catch found { return found.text }
+  ""
+}
+
+test "a reading may reach the end of the road, the measure's limit and today" {
+  expected = reading(:ditches, 100, 1000, 100, day: 9)
+  expect read_on_the_ninth(good) == expected
+  expect read_on_the_ninth(Entry { ..good, date: "9/11/2026" }) == expected
+  expect read_on_the_ninth(Entry.of(expected)) == expected
+}
+
+test "each mistake is named" {
+  expect mistake(Entry { ..good, from: "" }) == "Write the start as 2+350, 2350 or 2.35 km."
+  expect mistake(Entry { ..good, to: "0.9" }) == "Write the end as 2+350, 2350 or 2.35 km."
+  expect mistake(Entry { ..good, to: "100" }) == "The end has to be further along than the start."
+  expect mistake(Entry { ..good, to: "1001" }) == "The road ends at 1+000."
+  expect mistake(Entry { ..good, date: "2026-11-10" }) == "The day of the survey is in the future."
+  for date in ["", "31/11/2026", "9/11/26"] {
+    expect mistake(Entry { ..good, date }) == "Give the day of the survey."
+  }
+
+  for amount in ["", "101", "-1", "4.5"] {
+    expect mistake(Entry { ..good, amount })
+      == "Ditch blockage has to be a whole number, from 0 to 100%."
+  }
+}
