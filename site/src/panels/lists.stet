@@ -1,11 +1,13 @@
 // The tabs under the diagram.
 import widgets/tabs
+import ./gap_table { GapTable }
 import ./job_table { JobTable }
 import ./reading_table { ReadingTable }
 
 pub table Tab | title: Str {
   jobs        | "Work list"
   readings    | "Readings"
+  gaps | "Still to survey"
 }
 
 var selected = Tab.jobs
@@ -25,6 +27,7 @@ pub view Lists() {
       match @selected {
         :jobs => <JobTable/>
         :readings => <ReadingTable/>
+        :gaps => <GapTable/>
       }
     </tabs.Panel>
   </section>
