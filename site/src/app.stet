@@ -1,5 +1,6 @@
 // Turns road survey readings into stretches of grading, new gravel and drainage work.
 import widgets/shortcuts { Command }
+import widgets/toasts
 import widgets/tooltips
 import ./diagram/diagram { Diagram }
 import ./panels/clause_list { ClauseList }
@@ -30,6 +31,7 @@ view Page() {
       <Lists/>
     </main>
     <ReadingDialog/>
+    <toasts.ToastList/>
     <tooltips.Tooltips/>
   </div>
 }

@@ -7,7 +7,7 @@ import ./reading_table { ReadingTable }
 pub table Tab | title: Str {
   jobs        | "Work list"
   readings    | "Readings"
-  gaps | "Still to survey"
+  gaps        | "Still to survey"
 }
 
 var selected = Tab.jobs

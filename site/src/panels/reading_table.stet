@@ -1,8 +1,11 @@
 // The survey's readings, as they were entered.
+import browser
 import fields
 import icons { Icon }
 import locale
 import extra/data_table { FilterOption, actions_column, column }
+import ../forms/import_form { ImportDialog }
+import ../rules/survey_sheet
 import ../forms/reading_form
 import ../rules/chainage
 import ../rules/survey { Measure, Reading }
@@ -12,6 +15,7 @@ data ReadingRow { index: Int, reading: Reading }
 pub ReadingRow is fields.Fields
 
 pub view ReadingTable() {
+  var is_importing = false
   live rows =
     List.filled_by(desk.readings.size, index => ReadingRow { index, reading: desk.readings[index] })
   live columns = [
@@ -36,6 +40,12 @@ pub view ReadingTable() {
       "Where readings overlap, the latest counts. On the same day, the worst does."
     </p>
     <data_table.Filter table={@table} field="reading.measure"/>
+    <button class="small" disabled={@rows.is_empty()} on.click={download()}>
+      <Icon name={icons.download}/>"Download"
+    </button>
+    <button class="small" on.click={@is_importing = true}>
+      <Icon name={icons.upload}/>"Import"
+    </button>
     <button class="small primary" on.click={reading_form.add()}>
       <Icon name={icons.plus}/>"Add a reading"
     </button>
@@ -49,6 +59,7 @@ pub view ReadingTable() {
     view cell(row, field) { <ReadingCell reading={row.reading} field={field}/> }
   </data_table.Table>
   <data_table.Footer table={@table}/>
+  if @is_importing { <ImportDialog on.close={@is_importing = false}/> }
 }
 
 view ReadingCell(reading: Reading, field: Str) {
@@ -84,3 +95,7 @@ fn overruled(reading: Reading) -> Text? {
 }
 
 fn remove(reading: Reading) { desk.change(it => it.remove_reading(reading)) }
+
+fn download() {
+  Files.download(File([survey_sheet.write(desk.readings)], "{desk.road.name} readings.csv"))
+}

@@ -1,0 +1,100 @@
+// The dialog that adds a whole survey from a spreadsheet.
+import uploads
+import widgets/dialog
+import widgets/toasts
+import ../rules/survey { Reading }
+import ../rules/survey_sheet
+import ../state/desk
+
+const sample =
+  "measure,from,to,reading,date\ngravel,0+000,0+450,120,2026-10-12\nruts,0+300,0+520,30,2026-10-14"
+
+const most_mistakes_shown = 5
+
+pub view ImportDialog(on.close) {
+  var text = ""
+  var mistakes = List<Text>()
+
+  action open_file(file: File) {
+    restart if running
+
+    @mistakes = []
+    bytes = await Files.read_bytes(file) else {
+      @mistakes = ["That file couldn't be opened."]
+      return
+    }
+
+    // Only a remark could be in another encoding, and remarks aren't kept.
+    @text = bytes.utf8_lossy()
+  }
+
+  fn submit() {
+    match survey_sheet.read(@text, desk.road.length, desk.today()) {
+      :mistakes(found) => @mistakes = found
+      :readings([]) => @mistakes = ["There are no readings under the headings."]
+      :readings(readings) => {
+        add_all(readings)
+        on.close()
+      }
+    }
+  }
+
+  <dialog.AlertDialog aria-label="Import readings" on.close={on.close()}>
+    <form on.submit={submit()}>
+      <h2>"Import readings"</h2>
+      <uploads.DropZone on.files={if value.first() is some(file) { open_file(file) }}>
+        <label>
+          "Paste cells from a spreadsheet, or drop a CSV file here"
+          <textarea
+            class="pasted"
+            spellcheck="false"
+            placeholder={sample}
+            value={edit @text}
+          ></textarea>
+          <small>
+            "The columns are measure, from, to, reading and date. The measure is gravel (mm), ruts (mm) or ditches (% blocked). A date is 2026-10-14 or, day first, 14/10/2026."
+          </small>
+        </label>
+      </uploads.DropZone>
+      if not @mistakes.is_empty() { <Mistakes mistakes={@mistakes}/> }
+      <footer>
+        <uploads.FileButton
+          accept=".csv,.tsv,.txt"
+          multiple={false}
+          on.files={if value.first() is some(file) { open_file(file) }}
+        >
+          "Choose a file"
+        </uploads.FileButton>
+        <button type="button" class="ghost" on.click={on.close()}>"Cancel"</button>
+        <button class="primary" disabled={@text.is_blank()}>"Add the readings"</button>
+      </footer>
+    </form>
+  </dialog.AlertDialog>
+}
+
+view Mistakes(mistakes: List<Text>) {
+  shown = min(mistakes.size, most_mistakes_shown)
+
+  <div class="alert danger" role="alert">
+    <div>
+      <b>"Nothing was added."</b>
+      <ul>
+        for mistake in mistakes[..shown] { <li>{mistake}</li> }
+        if mistakes.size > shown { <li>"And {mistakes.size - shown} more."</li> }
+      </ul>
+    </div>
+  </div>
+}
+
+fn add_all(readings: List<Reading>) {
+  before = desk.readings.size
+  desk.change(it => for reading in readings { it.add_reading(reading) })
+  added = desk.readings.size - before
+  repeats = if added < readings.size {
+    ", and skipped {readings.size - added} already here"
+  } else {
+    ""
+  }
+
+  toasts.show("Added {added.with_noun("reading", "readings")}{repeats}.", kind: :success)
+}

@@ -1,0 +1,48 @@
+import test_tabs { BrowserTab, css, role }
+import ../rules/project { Project }
+import ../test_road { open_project, open_test_road, test_project, totals }
+
+with test_tabs
+
+const box = css("textarea")
+
+fn open_import(tab: BrowserTab) {
+  tab.click(role(:tab, "Readings"))
+  tab.click("Import")
+}
+
+test "a downloaded survey can be imported onto an empty road, and only once" {
+  first = open_test_road()
+  first.click(role(:tab, "Readings"))
+  first.click("Download")
+  file = first.downloads()[0]
+
+  tab = open_project(Project { ..test_project(), readings: [] })
+  tab.add_file("survey.csv", "text/csv", file.body)
+  for news in ["Added 10 readings.", "Added 0 readings, and skipped 10 already here."] {
+    open_import(tab)
+    tab.drop_files(css(".drop-zone"), ["survey.csv"])
+    tab.click("Add the readings")
+    expect tab.is_visible(news)
+    expect totals(tab) == ["280 m", "300 m", "219 m³", "650 m", "200 m"]
+  }
+
+  tab.click("Undo")
+  expect totals(tab)[4] == "1,000 m"
+}
+
+test "a sheet with a mistake adds nothing until it's mended" {
+  tab = open_test_road()
+  open_import(tab)
+  expect tab.is_disabled("Add the readings")
+  sheet =
+    "measure,from,to,reading,date\nditches,800,900,0,2026-11-01\nditches,900,1100,0,2026-11-01"
+  tab.type(box, sheet)
+  tab.click("Add the readings")
+  expect tab.texts(css("dialog li")) == ["Row 3: The road ends at 1+000."]
+  expect totals(tab)[4] == "200 m"
+
+  tab.type(box, sheet.replace("1100", "1000"))
+  tab.click("Add the readings")
+  expect totals(tab)[4] == "100 m"
+}

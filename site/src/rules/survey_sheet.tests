@@ -1,0 +1,48 @@
+import ./example { example_project }
+import ./fixtures { reading }
+
+fn read_lines(lines: [Str]) -> Outcome {
+  read(lines.join("\n"), 10_000, time.Date.of(2027, 1, 1) else panic("that's a date"))
+}
+
+test "a downloaded survey reads back" {
+  readings = example_project().readings
+  expect read_lines([write(readings)]) == :readings(readings)
+}
+
+test "cells pasted from a spreadsheet are read, in any order of columns" {
+  outcome = read_lines([
+    "Date\tFrom\tTo\tMeasure\tReading \tRemarks",
+    "2/11/2026\t0+100\t0+300\tRut depth\t40\tby the school",
+    "\t\t\t\t\t",
+    "2026-11-01\t2000\t2.5 km\tditch\t75\t",
+  ])
+
+  expect outcome
+    == :readings([reading(:ruts, 100, 300, 40, day: 2), reading(:ditches, 2000, 2500, 75)])
+}
+
+test "every row with a mistake is named, and nothing is read" {
+  outcome = read_lines([
+    "measure,from,to,reading,date",
+    "gravel,0,100,50,2026-11-01",
+    "potholes,0,100,50,2026-11-01",
+    "",
+    "ruts,0,100,,2026-11-01",
+  ])
+
+  expect outcome == :mistakes([
+    "Row 3: The measure has to be gravel, ruts or ditches.",
+    "Row 5: Rut depth has to be a whole number, from 0 to 500 mm.",
+  ])
+}
+
+test "a sheet with no headings, or a broken row, is refused" {
+  expect read_lines(["gravel,0,100,50,2026-11-01"])
+    == :mistakes(["The first row has to name the columns: measure, from, to, reading, date."])
+  expect read_lines(["measure,from,to,reading,date", "gravel,0,100"]) is :mistakes([_])
+}
+
+test "no text makes it panic" (text: Text) {
+  _ = read_lines(["measure,from,to,reading,date", text])
+}
