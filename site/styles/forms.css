@@ -4,3 +4,4 @@ dialog footer { flex-wrap: wrap }
 dialog .alert ul { margin: 0.25rem 0 0; padding-left: 1.1rem }
 
 textarea.pasted { min-height: 9rem; max-height: 40dvh; font: 0.82rem / 1.5 ui-monospace, monospace; white-space: pre }
+textarea.landmarks { min-height: 4rem; max-height: 8.5rem }

@@ -12,6 +12,8 @@ pub table Tab | title: Str {
 
 var selected = Tab.jobs
 
+pub fn select(tab: Tab) { @selected = tab }
+
 pub view Lists() {
   <section class="plate lists">
     <tabs.Tabs

@@ -34,6 +34,8 @@ pub fn change(make_change: pure fn(edit Project)) {
   if before != @project { @history.record(before) }
 }
 
+pub fn replace(replacement: Project) { change(it => it = copy replacement) }
+
 pub fn step_back() {
   var restored = copy @project
   if @history.undo(edit restored) { @store.set(restored) }

@@ -1,0 +1,78 @@
+import test_tabs { BrowserTab, css }
+import ../test_road { drawn, open_test_road, totals }
+
+with test_tabs
+
+const landmarks = "Landmarks, one on each line"
+
+fn refusal(tab: BrowserTab, field: Str, text: Str) -> Text {
+  tab.click("Road and gravel")
+  tab.type(field, text)
+  tab.click("Save")
+  said = tab.texts(css("dialog .alert")).join("")
+  tab.click("Cancel")
+  said
+}
+
+test "each of the gravel's settings goes into its quantity" {
+  tab = open_test_road()
+  tab.click("Road and gravel")
+  tab.type("Width (m)", "6")
+  tab.type("Full gravel depth (mm)", "120")
+  tab.type("Thinnest layer (mm)", "80")
+  tab.type("Extra for compaction (%)", "30")
+  tab.type("Tipper load (m³)", "10")
+  tab.click("Save")
+
+  // (100 × 0.09 + 200 × 0.08) m² × 6 m × 1.3 = 195 m³.
+  expect totals(tab)[2] == "195 m³" and tab.is_visible("20 tipper loads")
+  expect tab.texts(css(".toolbar p")) == [
+    "Gravel tops the road up to 120 mm, 6.0 m wide, in a layer of at least 80 mm. Quantities are loose, with 30% for compaction, in loads of 10 m³.",
+  ]
+}
+
+test "a longer road is unknown past its old end, and all of it shows" {
+  tab = open_test_road()
+  tab.click("Zoom in")
+  tab.click("Road and gravel")
+  tab.type("Length", "2 km")
+  tab.type(landmarks, "1+500 New school\n\n0+100 Bridge")
+  tab.click("Save")
+  expect drawn(tab, ".jobs.surface").last() == "unknown 475-1000"
+  expect tab.texts(css(".landmark")) == ["Bridge", "New school"]
+}
+
+test "details that don't fit are refused, and change nothing" {
+  tab = open_test_road()
+  expect refusal(tab, "Name", " ") == "Give the road a name."
+  expect refusal(tab, "Length", "12") == "That's only 12 m. For kilometers, write it as 12 km."
+  expect refusal(tab, "Length", "949") == "The road can't end before its last reading, at 0+950."
+  expect refusal(tab, landmarks, "1+001 Farm") == "“1+001 Farm” is past the end of the road."
+  expect refusal(tab, landmarks, "2 km post")
+    == "Write “2 km post” as a chainage and then a name, as in 5+400 Market."
+  expect tab.is_disabled("Undo")
+}
+
+test "a width that's blank or out of range keeps the dialog open" {
+  tab = open_test_road()
+  tab.click("Road and gravel")
+  for text in ["", "55"] {
+    tab.type("Width (m)", text)
+    tab.click("Save")
+    expect tab.is_visible(css("dialog")) and totals(tab)[2] == "219 m³"
+  }
+}
+
+test "a new road keeps the clauses, and asks for readings" {
+  tab = open_test_road()
+  tab.click("Project")
+  tab.click("Start a new road")
+  tab.type("Name", "Ridge road")
+  tab.type("Length", "500")
+  tab.click("Start the road")
+  expect tab.texts(css("h1")) == ["Ridge road"] and tab.count(css(".clause")) == 8
+  expect drawn(tab, ".jobs.surface") == ["unknown 0-1000"]
+  expect tab.is_visible("Add a reading")
+  tab.click("Undo")
+  expect tab.texts(css("h1")) == ["Test road"]
+}

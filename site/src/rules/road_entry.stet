@@ -1,0 +1,44 @@
+// A road's details as a person typed them.
+import ./chainage
+import ./entry { Mistake, read_place }
+import ./project { Landmark, Road, RoadLength }
+import ./survey { Reading }
+
+// `landmarks` has one on each line, as in "5+400 Market".
+pub data RoadEntry { name: Text = "", length: Text = "", landmarks: Text = "" }
+
+pub fn RoadEntry.of(road: Road) -> RoadEntry {
+  lines = road.landmarks.map(landmark => "{chainage.write(landmark.at)} {landmark.name}")
+  RoadEntry { name: road.name, length: chainage.write(road.length), landmarks: lines.join("\n") }
+}
+
+// Nothing on a shorter road is worth planning, and "12" was more likely meant as kilometers.
+const shortest_road = 100
+
+pub fn RoadEntry.read(self, readings: [Reading]) -> Road fails Mistake {
+  // Shortening a road can't drop a reading out of the plan.
+  claim if succeeds { every reading in readings { reading.span.to <= result.length } }
+
+  if @name.is_blank() { fail Mistake { text: "Give the road a name." } }
+  length = read_place(@length, "length")
+  if length < shortest_road {
+    fail Mistake { text: "That's only {length} m. For kilometers, write it as 12 km." }
+  }
+  if readings.map(reading => reading.span.to).max() is some(furthest) and furthest > length {
+    fail Mistake { text: "The road can't end before its last reading, at {chainage.write(furthest)}." }
+  }
+
+  lines = @landmarks.lines().filter(line => not line.is_blank())
+  landmarks = lines.map(line => read_landmark(line.trim(), length))
+  Road { name: @name.trim(), length, landmarks: landmarks.sorted_by(landmark => landmark.at) }
+}
+
+fn read_landmark(line: Str, length: RoadLength) -> Landmark fails Mistake {
+  // Only the form with a plus is taken, since "2 km post" would otherwise be read as 2 m.
+  (place, rest) = line.cut(' ')
+  (some(at), some(name), true) = (chainage.read(place), rest, place.has('+'))
+    else fail Mistake { text: "Write “{line}” as a chainage and then a name, as in 5+400 Market." }
+  if at > length { fail Mistake { text: "“{line}” is past the end of the road." } }
+
+  Landmark { at, name: name.trim() }
+}
