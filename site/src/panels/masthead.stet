@@ -1,10 +1,13 @@
 // The bar at the top, with the road's name and what can be done to the whole project.
+import browser
 import icons { Icon }
 import widgets/menus { Menu, MenuItem }
+import ../forms/open_form { OpenDialog }
+import ../rules/project_file
 import ../forms/road_form { RoadDialog }
 import ../state/desk
 
-type Form = this_road | new_road
+type Form = this_road | new_road | saved_road
 
 pub view Masthead() {
   var open: Form? = none
@@ -37,8 +40,24 @@ pub view Masthead() {
       <Menu>
         view label() { "Project" <Icon name={icons.chevron_down}/> }
         <MenuItem on.click={@open = :new_road}>"Start a new road"</MenuItem>
+        <MenuItem on.click={@open = :saved_road}>"Open a road"</MenuItem>
+        <MenuItem on.click={save_to_file()}>"Save to a file"</MenuItem>
       </Menu>
     </div>
   </header>
-  if @open is some(which) { <RoadDialog is_new={which == :new_road} on.close={@open = none}/> }
+  if desk.is_unreadable {
+    <p class="alert warning unreadable" role="alert">
+      "The road that this browser had saved couldn't be read, so this is the example."
+    </p>
+  }
+  match @open {
+    some(:this_road) => <RoadDialog is_new={false} on.close={@open = none}/>
+    some(:new_road) => <RoadDialog is_new={true} on.close={@open = none}/>
+    some(:saved_road) => <OpenDialog on.close={@open = none}/>
+    none => {}
+  }
+}
+
+fn save_to_file() {
+  Files.download(File([project_file.write(desk.project)], "{desk.road.name}.json"))
 }

@@ -14,6 +14,7 @@ var history = undo.History<Project>.new(max_steps: 100)
 live store = storage.slot("gravel-road", example_project(), on.outside_change: @history.clear())
 
 pub live project = @store.value
+pub live is_unreadable = @store.is_unreadable
 pub live road = @project.road
 pub live readings = @project.readings
 pub live clauses = @project.clauses

@@ -1,0 +1,52 @@
+// The dialog that opens a saved road, or the example, in place of this one.
+import uploads
+import widgets/dialog
+import ../rules/example { example_project }
+import ../rules/project_file
+import ../state/desk
+
+pub view OpenDialog(on.close) {
+  var mistake = ""
+
+  action open_file(file: File) {
+    restart if running
+
+    text = await Files.read_text(file) else ""
+    opened = project_file.read(text, desk.today()) catch found {
+      @mistake = found.text
+      return
+    }
+
+    desk.replace(opened)
+    await on.close()
+  }
+
+  <dialog.Dialog aria-label="Open a road" class="stack" on.close={on.close()}>
+    <h2>"Open a road"</h2>
+    <p class="muted">
+      "This replaces “{desk.road.name}”, with its readings and clauses. Undo brings it back until you leave the page."
+    </p>
+    <uploads.DropZone class="empty" on.files={if value.first() is some(file) { open_file(file) }}>
+      <p>"Drop a saved road here."</p>
+      <uploads.FileButton
+        accept=".json"
+        multiple={false}
+        on.files={if value.first() is some(file) { open_file(file) }}
+      >
+        "Choose a file"
+      </uploads.FileButton>
+    </uploads.DropZone>
+    if not @mistake.is_empty() { <p class="alert danger" role="alert">{@mistake}</p> }
+    <footer class="row">
+      <button
+        on.click={
+          desk.replace(example_project())
+          on.close()
+        }
+      >
+        "Open the example"
+      </button>
+      <button class="ghost end" on.click={on.close()}>"Cancel"</button>
+    </footer>
+  </dialog.Dialog>
+}

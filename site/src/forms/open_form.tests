@@ -1,0 +1,60 @@
+import json
+import test_tabs { BrowserTab, css, open_tab, role }
+import ../test_road { open_test_road, test_project, totals }
+
+with test_tabs
+
+fn open_file(tab: BrowserTab, contents: [u8]) {
+  tab.click("Project")
+  tab.click("Open a road")
+  tab.add_file("road.json", "application/json", contents)
+  tab.drop_files(css(".drop-zone"), ["road.json"])
+}
+
+test "a road that's saved to a file opens in another browser" {
+  office = open_test_road()
+  office.click("Project")
+  office.click("Save to a file")
+  file = office.downloads()[0]
+  expect file.name == "Test road.json"
+
+  field = open_tab("/", browser: "phone")
+  open_file(field, file.body)
+  expect field.count(css("dialog")) == 0 and field.texts(css("h1")) == ["Test road"]
+  expect totals(field) == totals(office)
+}
+
+test "a file that isn't a road, or has a reading off its end, changes nothing" {
+  tab = open_test_road()
+  saved = json.encode(test_project())
+  for (text, mistake) in [
+    (Text("measure,from,to"), "That isn't a road saved from this page."),
+    (
+      saved.replace(`"length":1000`, `"length":920`),
+      "The reading from 0+000 to 0+950 is wrong. The road ends at 0+920.",
+    ),
+  ] {
+    open_file(tab, text)
+    expect tab.texts(css("dialog .alert")) == [mistake]
+    tab.click("Cancel")
+  }
+
+  expect tab.is_disabled("Undo")
+}
+
+test "the example can be opened again, and that can be undone" {
+  tab = open_test_road()
+  tab.click("Project")
+  tab.click("Open a road")
+  tab.click("Open the example")
+  expect totals(tab)[2] == "1,301 m³"
+  tab.click("Undo")
+  expect totals(tab)[2] == "219 m³"
+}
+
+test "saved work that can't be read isn't passed off as the example" {
+  tab = open_test_road()
+  expect tab.count(css(".unreadable")) == 0
+  tab.store(:local, "gravel-road", "damaged")
+  expect tab.is_visible(css(".unreadable"))
+}
