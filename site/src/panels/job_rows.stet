@@ -3,7 +3,8 @@ import csv
 import fields
 import ../rules/chainage
 import ../rules/span { Meter }
-import ../rules/treatment { Treatment }
+import ../rules/treatment { Layer, Treatment }
+import ../rules/plan { Plan }
 import ../rules/work_list { Item }
 
 pub data JobRow {
@@ -54,7 +55,8 @@ fn warnings(job: Item) -> Text {
   notes.join(" ")
 }
 
-pub fn to_csv(rows: [JobRow]) -> Text {
+// Unknown stretches have rows too, since a reader would take whatever is left out to be sound.
+pub fn to_csv(rows: [JobRow], plan: Plan) -> Text {
   var sheet = csv.Writer.for_people(',')
   sheet.write_row([
     "Job", "Treatment", "From (m)", "To (m)", "Length (m)", "Loose gravel (m³)", "Loads", "Notes",
@@ -72,6 +74,12 @@ pub fn to_csv(rows: [JobRow]) -> Text {
       loads,
       notes.trim(),
     ])
+  }
+
+  for layer in Layer.all {
+    for gap in plan.unknown(layer) {
+      sheet.write_row(["", "{layer.label} unknown", "{gap.from}", "{gap.to}", "{gap.length()}", "", "", "Survey this."])
+    }
   }
 
   // Without this mark, Excel misreads the "³".

@@ -5,6 +5,7 @@ import extra/data_table { column }
 import ../diagram/zoom
 import ../rules/chainage
 import ../rules/span { Span }
+import ../rules/treatment { Layer }
 import ../state/desk
 import ./job_rows { JobRow }
 
@@ -32,6 +33,19 @@ pub view JobTable() {
   <data_table.Table table={@table} label="Work list" class="work-list" empty={why_empty()}>
     view cell(job, field) { <JobCell job={job} field={field}/> }
   </data_table.Table>
+  for layer in Layer.all { <UnknownNote layer={layer}/> }
+}
+
+// A reader would take whatever the list leaves out to be sound.
+view UnknownNote(layer: Layer) {
+  live gaps = desk.plan.unknown(layer)
+
+  if not @gaps.is_empty() {
+    <p class="unknown-note">
+      <i class="swatch" data-tone="unknown"></i>
+      <span><b>"{layer.label} unknown: "</b>{@gaps.map(chainage.write_span).join(", ")}</span>
+    </p>
+  }
 }
 
 view JobCell(job: JobRow, field: Str) {
@@ -74,5 +88,5 @@ fn why_empty() -> Text {
 }
 
 fn download(rows: List<JobRow>) {
-  Files.download(File([job_rows.to_csv(rows)], "{desk.road.name} work list.csv"))
+  Files.download(File([job_rows.to_csv(rows, desk.plan)], "{desk.road.name} work list.csv"))
 }

@@ -27,10 +27,21 @@ test "the downloaded list has the same jobs, in plain meters" {
   tab.click("Download the work list")
   file = tab.downloads()[0]
   rows = csv.rows(file.text(), ',')
-  expect file.name == "Test road work list.csv" and rows.size == 7
+  expect file.name == "Test road work list.csv" and rows.size == 9
   expect rows[1].join("|") == "S1|New gravel|100|400|300|219|32|Bridges 40 m."
   expect rows[3].join("|")
     == "D2|Ditch cleaning|300|800|500|||Lengthened by 450 m. No room to reach its minimum."
+}
+
+test "the list and its download both name the stretches that are unknown" {
+  tab = open_test_road()
+  expect tab.texts(css(".unknown-note"))
+    == ["Surface unknown: 0+950 to 1+000", "Drainage unknown: 0+800 to 1+000"]
+  tab.click("Download the work list")
+  expect csv.rows(tab.downloads()[0].text(), ',')[7..].map(row => row.join("|")) == [
+    "|Surface unknown|950|1000|50|||Survey this.",
+    "|Drainage unknown|800|1000|200|||Survey this.",
+  ]
 }
 
 test "an empty list says why it's empty" {

@@ -49,6 +49,10 @@ pub fn Plan.spots(self, layer: Layer) -> read Strip<Spot> {
   }
 }
 
+pub fn Plan.unknown(self, layer: Layer) -> List<Span> {
+  @spots(layer).spans_where(spot => spot.verdict.is_unknown())
+}
+
 // A job is an unbroken stretch of one treatment.
 pub fn Plan.jobs(self, layer: Layer) -> List<Job> {
   spec spots = @spots(layer)

@@ -26,8 +26,7 @@ test "overlapping readings become a few jobs on each layer" {
   plan = Plan(readings, 1000, clauses)
   expect describe(plan.jobs(:surface)) == ["New gravel 100-400", "Light grading 400-600"]
   expect describe(plan.jobs(:drainage)) == ["Ditch cleaning 150-300"]
-  expect plan.spots(:surface).spans_where(spot => spot.verdict.is_unknown())
-    == [Span { from: 900, to: 1000 }]
+  expect plan.unknown(:surface) == [Span { from: 900, to: 1000 }]
 }
 
 test "a road with no readings has no jobs" {
