@@ -5,6 +5,8 @@
 @import "./styles/clauses.css";
 @import "./styles/lists.css";
 @import "./styles/forms.css";
+@import "./styles/phone.css";
+@import "./styles/print.css";
 
 /* This is the red of murram, the laterite gravel on Kenya's rural roads. */
 @palette { color: #a8431c; gray: warm }

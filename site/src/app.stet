@@ -9,6 +9,7 @@ import ./panels/lists { Lists }
 import ./panels/masthead { Masthead }
 import ./panels/totals { Totals }
 import ./state/desk
+import ./state/screen
 
 type Shortcut = undo | redo
 
@@ -24,10 +25,10 @@ view Page() {
     on.keydown={if @listener.press(event, @commands) is some(shortcut) { run(shortcut) }}
   >
     <Masthead/>
-    <main>
+    <main class.beside-clauses={screen.is_wide}>
       <Totals/>
       <Diagram/>
-      <ClauseList/>
+      if screen.is_wide { <ClauseList/> }
       <Lists/>
     </main>
     <ReadingDialog/>

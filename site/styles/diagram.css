@@ -18,10 +18,25 @@
 .lane.needs { --height: 0.9rem; margin-top: 0.7rem }
 .lane.jobs { --height: 2rem }
 
-.tick, .landmark { position: absolute; padding-inline: 4px; border-left: 1px solid; line-height: 1.5; white-space: nowrap }
-.tick { bottom: 0; color: var(--muted-foreground) }
-.landmark { top: 0; border-left-width: 2px; background: var(--card); color: var(--primary-text); font-weight: 600 }
-.at-end { translate: -100%; border-left: 0; border-right: 1px solid }
+.tick { position: absolute; bottom: 0; height: 4px; border-left: 1px solid; color: var(--muted-foreground) }
+.tick span { position: absolute; bottom: 2px; translate: -50% }
+.tick.at-start span { translate: 0 }
+.tick.at-end span { translate: -100% }
+
+.landmark {
+  position: absolute;
+  top: 0;
+  padding-inline: 4px;
+  overflow: hidden;
+  border-left: 2px solid;
+  background: var(--card);
+  color: var(--primary-text);
+  font-weight: 600;
+  text-overflow: ellipsis;
+  white-space: nowrap;
+
+  &.at-end { translate: -100%; border-left: 0; border-right: 2px solid }
+}
 
 /* Each block is a container, so that its label can go when there's no room for it. */
 .block { position: absolute; top: 0; bottom: 0; container-type: inline-size; min-width: 1px }
@@ -73,7 +88,9 @@
   box-shadow: 0 0 0 0.5px var(--foreground);
 }
 
-@container (width < 17px) { .block b, .block.reading span { display: none } }
+@container (width < 24px) { .block.mark b { font-size: 0.68rem; line-height: 1; writing-mode: vertical-rl } }
+@container (width < 8px) { .block b { display: none } }
+@container (width < 15px) { .block.reading span { display: none } }
 @container (width < 54px) { .block.mark span { display: none } }
 @container (width < 76px) { .survey .block.mark span { display: none } }
 

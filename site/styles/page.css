@@ -32,10 +32,10 @@ main {
 }
 
 /* With room for both, the clauses stay beside the diagram that they change. */
-@media screen and (width >= 1180px) {
-  main { grid-template: auto auto 1fr / 22.5rem minmax(0, 1fr); column-gap: 1rem }
+@media screen {
+  .beside-clauses { grid-template: auto auto 1fr / 22.5rem minmax(0, 1fr); column-gap: 1rem }
 
-  .clauses {
+  .beside-clauses > .clauses {
     position: sticky;
     top: 0;
     grid-area: 1 / 1 / 4;
@@ -48,7 +48,7 @@ main {
     scrollbar-width: thin;
   }
 
-  .lists { align-self: start }
+  .beside-clauses > .lists { align-self: start }
 }
 
 h2 { margin: 0; font-size: 1.05rem }

@@ -6,7 +6,8 @@ import ../rules/treatment { Layer, Treatment }
 import ../state/cursor
 import ../state/desk
 import ../state/spotlight
-import ./frame { across, meter_at, ticks }
+import ./frame { across, meter_at }
+import ./axis { Axis }
 import ./inspector { Inspector }
 import ./lanes { JobLane, NeedLane, Overlay, ReadingLane }
 import ./zoom { ZoomButtons, ZoomSlider }
@@ -27,7 +28,7 @@ pub view Diagram() {
 
 view Lanes(frame: Span) {
   <div class="lanes">
-    <Axis frame={frame}/>
+    <Lane class="axis" label="Chainage" detail="km+m"><Axis frame={frame}/></Lane>
     for measure in Measure.all {
       <Lane class="survey {measure.name}" label={measure.label} detail={measure.unit}>
         <ReadingLane measure={measure} frame={frame}/>
@@ -58,7 +59,7 @@ view Glass(frame: Span) {
     aria-valuetext={chainage.write(cursor.meter)}
     on.pointermove={cursor.hover(meter_at(frame, event.x, event.width))}
     on.pointerleave={cursor.hover(none)}
-    on.click={cursor.pin(meter_at(frame, event.x, event.width))}
+    on.pointerup={cursor.pin(meter_at(frame, event.x, event.width))}
     on.keydown.left.prevent={
       cursor.step_back()
       zoom.follow_cursor()
@@ -84,24 +85,6 @@ view Lane(label: Str, detail: Str, children: view(), ...div) {
     <div class="lane-name">"{label} " <small>{detail}</small></div>
     <div class="track">children()</div>
   </div>
-}
-
-view Axis(frame: Span) {
-  <Lane class="axis" label="Chainage" detail="km+m">
-    for i, landmark in desk.road.landmarks key i {
-      if not (frame.from <= landmark.at <= frame.to) { continue }
-      left = across(frame, landmark.at)
-      <span class="landmark" class.at-end={left > 88.0} style.left="{left.round_to(3)}%">
-        {landmark.name}
-      </span>
-    }
-    for meter in ticks(frame) {
-      left = across(frame, meter)
-      <span class="tick" class.at-end={left > 95.0} style.left="{left.round_to(3)}%">
-        {chainage.write(meter)}
-      </span>
-    }
-  </Lane>
 }
 
 view Legend() {

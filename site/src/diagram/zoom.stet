@@ -17,8 +17,10 @@ pub live shown = fit(@wanted.low, min(@wanted.high, desk.road.length), desk.road
 task show_all_of_a_new_road {
   restart on desk.road.length
 
-  @wanted = everything
+  show_all()
 }
+
+pub fn show_all() { @wanted = everything }
 
 fn center_on(meter: Int, length: Int) {
   fitted = fit(meter - length / 2, meter - length / 2 + length, desk.road.span())
@@ -49,9 +51,7 @@ pub view ZoomButtons() {
   live is_whole = @shown == desk.road.span()
 
   <div class="zoom-buttons">
-    <button class="ghost small" disabled={@is_whole} on.click={@wanted = everything}>
-      "Whole road"
-    </button>
+    <button class="ghost small" disabled={@is_whole} on.click={show_all()}>"Whole road"</button>
     <button
       class="ghost icon small"
       aria-label="Zoom out"

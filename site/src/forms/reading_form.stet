@@ -67,13 +67,13 @@ view ReadingForm(first: Entry, replaces: Reading?, on.close) {
         </label>
         <label>"Surveyed on" <input type="date" value={edit @typed.date}/></label>
         <label>
-          "From" <input placeholder="0+000" autocomplete="off" value={edit @typed.from}/>
+          "From" <input placeholder="such as 0+250" autocomplete="off" value={edit @typed.from}/>
         </label>
         <label>
           "To"
           <input
             id="reading-to"
-            placeholder={chainage.write(desk.road.length)}
+            placeholder="up to {chainage.write(desk.road.length)}"
             autocomplete="off"
             value={edit @typed.to}
           />

@@ -35,7 +35,8 @@ pub view RoadDialog(is_new: Bool, on.close) {
       <div class="fields">
         <label>"Name" <input autocomplete="off" value={edit @typed.name}/></label>
         <label>
-          "Length" <input placeholder="12.5 km" autocomplete="off" value={edit @typed.length}/>
+          "Length"
+          <input placeholder="such as 12.5 km" autocomplete="off" value={edit @typed.length}/>
         </label>
       </div>
       <label>

@@ -78,7 +78,16 @@ pub fn to_csv(rows: [JobRow], plan: Plan) -> Text {
 
   for layer in Layer.all {
     for gap in plan.unknown(layer) {
-      sheet.write_row(["", "{layer.label} unknown", "{gap.from}", "{gap.to}", "{gap.length()}", "", "", "Survey this."])
+      sheet.write_row([
+        "",
+        "{layer.label} unknown",
+        "{gap.from}",
+        "{gap.to}",
+        "{gap.length()}",
+        "",
+        "",
+        "Survey this.",
+      ])
     }
   }
 

@@ -1,33 +1,41 @@
 // The tabs under the diagram.
 import widgets/tabs
+import ../state/screen
+import ./clause_list { ClauseList }
 import ./gap_table { GapTable }
 import ./job_table { JobTable }
 import ./reading_table { ReadingTable }
 
 pub table Tab | title: Str {
   jobs        | "Work list"
+  clauses     | "Clauses"
   readings    | "Readings"
   gaps        | "Still to survey"
 }
 
-var selected = Tab.jobs
+var chosen = Tab.jobs
 
-pub fn select(tab: Tab) { @selected = tab }
+// On a wide screen the clauses have a column of their own.
+live offered = Tab.all.filter(tab => tab != :clauses or not screen.is_wide)
+live selected = if @offered.has(@chosen) { @chosen } else { Tab.jobs }
+
+pub fn select(tab: Tab) { @chosen = tab }
 
 pub view Lists() {
   <section class="plate lists">
     <tabs.Tabs
       id="lists"
       aria-label="Lists"
-      items={Tab.all}
+      items={@offered}
       selected={@selected}
-      on.select={@selected = value}
+      on.select={select(value)}
     >
       view label(tab) { "{tab.title}" }
     </tabs.Tabs>
     <tabs.Panel id="lists">
       match @selected {
         :jobs => <JobTable/>
+        :clauses => <ClauseList/>
         :readings => <ReadingTable/>
         :gaps => <GapTable/>
       }

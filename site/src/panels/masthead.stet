@@ -5,7 +5,9 @@ import widgets/menus { Menu, MenuItem }
 import ../forms/open_form { OpenDialog }
 import ../rules/project_file
 import ../forms/road_form { RoadDialog }
+import ../diagram/zoom
 import ../state/desk
+import ./lists
 
 type Form = this_road | new_road | saved_road
 
@@ -42,6 +44,7 @@ pub view Masthead() {
         <MenuItem on.click={@open = :new_road}>"Start a new road"</MenuItem>
         <MenuItem on.click={@open = :saved_road}>"Open a road"</MenuItem>
         <MenuItem on.click={save_to_file()}>"Save to a file"</MenuItem>
+        <MenuItem on.click={print()}>"Print the plan"</MenuItem>
       </Menu>
     </div>
   </header>
@@ -60,4 +63,13 @@ pub view Masthead() {
 
 fn save_to_file() {
   Files.download(File([project_file.write(desk.project)], "{desk.road.name}.json"))
+}
+
+action print() {
+  skip if running
+
+  zoom.show_all()
+  lists.select(:jobs)
+  await next_draw()
+  Window.print()
 }

@@ -17,15 +17,20 @@ const shortest_road = 100
 
 pub fn RoadEntry.read(self, readings: [Reading]) -> Road fails Mistake {
   // Shortening a road can't drop a reading out of the plan.
-  claim if succeeds { every reading in readings { reading.span.to <= result.length } }
+  claim if succeeds {
+    every reading in readings { reading.span.to <= result.length }
+  }
 
   if @name.is_blank() { fail Mistake { text: "Give the road a name." } }
   length = read_place(@length, "length")
   if length < shortest_road {
     fail Mistake { text: "That's only {length} m. For kilometers, write it as 12 km." }
   }
+
   if readings.map(reading => reading.span.to).max() is some(furthest) and furthest > length {
-    fail Mistake { text: "The road can't end before its last reading, at {chainage.write(furthest)}." }
+    fail Mistake {
+      text: "The road can't end before its last reading, at {chainage.write(furthest)}.",
+    }
   }
 
   lines = @landmarks.lines().filter(line => not line.is_blank())
@@ -38,7 +43,9 @@ fn read_landmark(line: Str, length: RoadLength) -> Landmark fails Mistake {
   (place, rest) = line.cut(' ')
   (some(at), some(name), true) = (chainage.read(place), rest, place.has('+'))
     else fail Mistake { text: "Write “{line}” as a chainage and then a name, as in 5+400 Market." }
-  if at > length { fail Mistake { text: "“{line}” is past the end of the road." } }
+  if at > length {
+    fail Mistake { text: "“{line}” is past the end of the road." }
+  }
 
   Landmark { at, name: name.trim() }
 }
