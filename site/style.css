@@ -14,5 +14,5 @@
 :root {
   --font-size: 15px;
   --radius: 6px;
-  --paper: light-dark(#f7f3ec, #171412);
+  --paper: light-dark(#f7f3ec, #0f0d0b);
 }

@@ -7,7 +7,7 @@ with test_tabs
 test "a first visit shows the example, planned" {
   tab = open_tab("/")
   expect tab.texts(css("h1")) == ["Kwa Mutiso – Kalembwa (example)"]
-  expect totals(tab) == ["2,750 m", "1,700 m", "1,301 m³", "2,650 m", "1,400 m"]
+  expect totals(tab) == ["3,100 m", "1,700 m", "1,301 m³", "2,650 m", "1,400 m"]
 }
 
 test "the totals add up the jobs" {

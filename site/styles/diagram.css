@@ -62,8 +62,8 @@
   &[data-tone] span { color: var(--foreground); font-weight: 600 }
 }
 
-.block.added { border-bottom: 4px solid var(--foreground); pointer-events: none }
-.block.doubt { background: var(--hatch); pointer-events: none }
+.block.added { border-bottom: 4px solid var(--foreground); box-shadow: inset 0 -1px var(--card) }
+.block.doubt { background: var(--hatch-on-color) }
 .track hr { position: absolute; inset-inline: 0; margin: 0; border: 0; border-top: 1px dashed; color: var(--foreground); opacity: 0.35 }
 
 .over-lanes { position: absolute; inset: 2.6rem 0 0 var(--names); --height: 100%; cursor: crosshair; touch-action: pan-y }

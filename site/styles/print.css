@@ -6,6 +6,7 @@
   main { display: block; padding: 0.75rem 0 0 }
   .masthead { padding-inline: 0 }
   .plate { display: block; margin-top: 1rem; padding: 0; border: 0 }
+  .lists .toolbar { margin-top: 0.5rem }
   .diagram { display: grid; break-inside: avoid }
   .block, .block i, .swatch { print-color-adjust: exact }
 

@@ -9,6 +9,7 @@
 /* Hatching always means that a reading is missing, so it shows on a gray printout too. */
 :root {
   --hatch: repeating-linear-gradient(135deg, light-dark(#4a423a55, #ffffff45) 0 1.5px, transparent 1.5px 6px);
+  --hatch-on-color: repeating-linear-gradient(135deg, #2a1c0a66 0 1.5px, transparent 1.5px 6px);
 }
 
 [data-tone="unknown"] { --tone: var(--hatch), var(--card); --on-tone: var(--foreground) }
@@ -24,4 +25,4 @@
 }
 
 .swatch.added { background: linear-gradient(to top, var(--foreground) 3px, #e3902e 3px) }
-.swatch.doubt { background: var(--hatch), #f2cd68 }
+.swatch.doubt { background: var(--hatch-on-color), #f2cd68 }

@@ -70,9 +70,9 @@ test "the cursor goes back to where it was clicked" {
 
 test "the arrow keys step from one piece to the next, and stop at the ends" {
   tab = open_test_road()
-  expect place(tab) == ["0+250"]
+  expect place(tab) == ["0+500"]
   tab.press_in("Place on the road", "right")
-  expect place(tab) == ["0+300"]
-  for _ in 0..8 { tab.press("left") }
+  expect place(tab) == ["0+540"]
+  for _ in 0..12 { tab.press("left") }
   expect place(tab) == ["0+000"]
 }

@@ -1,5 +1,5 @@
 import test_tabs { BrowserTab, css }
-import ../test_road { drawn, open_test_road }
+import ../test_road { drawn, open_test_road, style }
 
 with test_tabs
 
@@ -9,14 +9,22 @@ test "zooming in closes on the cursor, and stretches what's drawn" {
   tab = open_test_road()
   expect tab.is_disabled("Zoom out") and tab.is_disabled("Whole road")
   tab.click("Zoom in")
-  expect showing(tab) == "0+000 to 0+500"
-  expect drawn(tab, ".jobs.surface")
-    == ["sound 0-200", "new_gravel 200-800", "sound 800-940", "light_grading 940-1000"]
+  expect showing(tab) == "0+250 to 0+750"
+  expect drawn(tab, ".jobs.surface") == [
+    "new_gravel 0-300",
+    "sound 300-440",
+    "light_grading 440-640",
+    "sound 640-900",
+    "heavy_grading 900-1000",
+  ]
+  tab.press_in("Place on the road", "right")
   tab.click("Zoom in")
-  expect showing(tab) == "0+125 to 0+375"
-  expect tab.texts(css(".tick")) == ["0+150", "0+200", "0+250", "0+300", "0+350"]
+  expect showing(tab) == "0+415 to 0+665"
+  expect tab.texts(css(".tick")) == ["0+450", "0+500", "0+550", "0+600", "0+650"]
+  expect style(tab, css(".tick:nth-child(2 of .tick)"), "left") == 340
+  expect style(tab, css(".cursor"), "left") == 500
   tab.click("Zoom out")
-  expect showing(tab) == "0+000 to 0+500"
+  expect showing(tab) == "0+290 to 0+790"
   tab.click("Whole road")
   expect showing(tab) == "0+000 to 1+000"
 }
@@ -41,5 +49,5 @@ test "the diagram follows a cursor that the keys take out of sight" {
   tab = open_test_road()
   tab.type("Show to", "280")
   tab.press_in("Place on the road", "right")
-  expect showing(tab) == "0+160 to 0+440" and tab.texts(css(".cursor")) == ["0+300"]
+  expect showing(tab) == "0+400 to 0+680" and tab.texts(css(".cursor")) == ["0+540"]
 }

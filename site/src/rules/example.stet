@@ -12,7 +12,7 @@ pub fn example_project() -> Project {
   landmarks = [
     Landmark { at: 0, name: "Junction" },
     Landmark { at: 1900, name: "Primary school" },
-    Landmark { at: 3950, name: "River drift" },
+    Landmark { at: 4050, name: "River drift" },
     Landmark { at: 5400, name: "Market" },
     Landmark { at: 7300, name: "Dispensary" },
   ]
@@ -37,6 +37,7 @@ fn example_clauses() -> List<Clause> {
     Clause { treatment: :light_grading, effect: :bridge(100) },
     Clause { treatment: :ditch_cleaning, effect: :bridge(100) },
     Clause { treatment: :new_gravel, effect: :minimum(300) },
+    Clause { treatment: :heavy_grading, effect: :minimum(200) },
     Clause { treatment: :light_grading, effect: :minimum(250) },
     Clause { treatment: :ditch_cleaning, effect: :minimum(200) },
   ]
@@ -66,7 +67,7 @@ fn rut_survey() -> List<Reading> {
     + walk(:ruts, "2026-10-14", 2850, [(2930, 30), (3150, 65), (3700, 20), (4600, 12)])
     + walk(:ruts, "2026-10-15", 5000, [(5350, 15), (6100, 18), (7000, 50), (7400, 20)])
     + walk(:ruts, "2026-10-15", 7400, [(7800, 40), (8400, 12)])
-    + walk(:ruts, "2026-12-09", 3800, [(4150, 70)])
+    + walk(:ruts, "2026-12-09", 3800, [(4250, 70)])
     + walk(:ruts, "2026-12-09", 5450, [(5750, 35)])
 }
 

@@ -7,12 +7,7 @@ import ./desk
 var pinned: Meter? = none
 var hovered: Meter? = none
 
-pub live meter = min(@hovered else @pinned else in_first_job(), desk.road.length - 1)
-
-fn in_first_job() -> Meter {
-  job = desk.jobs.first() else return 0
-  job.span.from + job.span.length() / 2
-}
+pub live meter = min(@hovered else @pinned else desk.road.length / 2, desk.road.length - 1)
 
 pub fn hover(place: Meter?) { @hovered = place }
 
