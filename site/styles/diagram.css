@@ -5,7 +5,7 @@
   > header p { flex: 1 1 12rem; margin: 0; font-size: 0.82rem }
 }
 
-.lanes { position: relative; display: grid; gap: 3px; user-select: none }
+.lanes { position: relative; isolation: isolate; display: grid; gap: 3px; user-select: none }
 .lane { display: grid; grid-template-columns: var(--names) minmax(0, 1fr); align-items: center }
 .lane-name { font-size: 0.82rem; font-weight: 550; line-height: 1; white-space: nowrap }
 .lane-name small { color: var(--muted-foreground); font-size: 0.9em; font-weight: 400 }
@@ -52,6 +52,10 @@
   &[data-tone="unknown"] span { padding-inline: 3px; border-radius: 2px; background: var(--card) }
 }
 
+/* On a long road, a few unknown meters are under a pixel wide, and sound road mustn't cover them. */
+.block.mark[data-tone="unknown"] { z-index: 2; min-width: 2px; box-shadow: inset 0 0 0 1px light-dark(#8d8579, #7d766d) }
+.block.mark:not([data-tone="unknown"], [data-tone="sound"]), .block.added, .block.doubt { z-index: 1 }
+
 .block.reading {
   display: flex;
   flex-direction: column-reverse;
@@ -66,7 +70,7 @@
 .block.doubt { background: var(--hatch-on-color) }
 .track hr { position: absolute; inset-inline: 0; margin: 0; border: 0; border-top: 1px dashed; color: var(--foreground); opacity: 0.35 }
 
-.over-lanes { position: absolute; inset: 2.6rem 0 0 var(--names); --height: 100%; cursor: crosshair; touch-action: pan-y }
+.over-lanes { position: absolute; z-index: 3; inset: 2.6rem 0 0 var(--names); --height: 100%; cursor: crosshair; touch-action: pan-y }
 .cursor { position: absolute; top: 0; bottom: -3px; border-left: 1.5px solid var(--foreground) }
 
 .cursor b {
