@@ -63,3 +63,9 @@ test "a road with no readings is unknown from end to end" {
 
   expect totals(tab) == ["0 m", "0 m", "0 m³", "0 m", "1,000 m"]
 }
+
+test "clicking and typing at random never breaks the page" {
+  set_time_limit(240s)
+
+  open_test_road().run_random_steps(120)
+}

@@ -28,7 +28,7 @@
   .line.length { padding-left: 1.85rem }
   .line > button { flex: none; color: var(--muted-foreground) }
 
-  select, input[type="number"] {
+  select, .amount {
     width: auto;
     min-width: 0;
     height: 1.75rem;
@@ -48,9 +48,8 @@
   select.measure { flex: 1 }
   select.treatment { margin-right: auto; border-color: transparent; background-color: transparent; box-shadow: none; font-size: 0.95rem; font-weight: 650 }
   select.treatment:hover { border-color: var(--input) }
-  input[type="number"] { flex: none; width: 2.6rem; text-align: right; appearance: textfield }
-  input::-webkit-inner-spin-button { display: none }
-  .length input[type="number"] { width: 3.8rem }
+  .amount { flex: none; width: 2.6rem; text-align: right }
+  .length .amount { width: 3.8rem }
   .effect { margin: 0 0 0 1.85rem; color: var(--muted-foreground); font-size: 0.78rem; line-height: 1.3 }
   .joiner { flex: none; width: 1.6rem; text-align: center }
   .unit { flex: none; width: 1.45rem }

@@ -4,10 +4,11 @@ import ../rules/chainage { write_length }
 import ../rules/reach
 import ../state/desk
 import ../rules/clauses { Clause, Comparison, Test, Tests }
-import ../rules/span { Meter }
+import ../rules/span { Meter, longest_road }
 import ../rules/survey { Measure }
 import ../rules/treatment { Treatment }
 import ./clause_kinds { next_test, usual_test }
+import ./number_field { NumberField }
 
 pub view ClauseCard(number: Int, clause: Clause, on.change: Clause, on.remove, ...li) {
   live name = "Clause {number}"
@@ -133,12 +134,11 @@ view TestFields(label: Str, test: Test, on.change: Test) {
       <option value={comparison.name}>{comparison.label}</option>
     }
   </select>
-  <input
-    type="number"
-    min="0"
-    max={test.measure.limit}
-    aria-label="{label} amount"
-    value={test.amount}
+  <NumberField
+    label="{label} amount"
+    number={test.amount}
+    limit={test.measure.limit}
+    step={5}
     on.change={on.change(Test { ..test, amount: value })}
   />
   <span class="unit">{test.measure.unit}</span>
@@ -147,7 +147,13 @@ view TestFields(label: Str, test: Test, on.change: Test) {
 view LengthLine(words: Str, label: Str, length: Meter, on.change: Meter) {
   <div class="line length">
     {words}
-    <input type="number" min="0" aria-label={label} value={length} on.change={on.change(value)}/>
+    <NumberField
+      label={label}
+      number={length}
+      limit={longest_road}
+      step={10}
+      on.change={on.change(value)}
+    />
     "m"
   </div>
 }

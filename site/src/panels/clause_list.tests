@@ -119,3 +119,34 @@ test "the diagram outlines the stretches of the clause that's pointed at, or els
   tab.click(css("h1"))
   expect drawn(tab, ".over-lanes", class: "spotlight").is_empty()
 }
+
+test "the plan follows each key, and a typed number is one step of Undo" {
+  tab = open_test_road()
+  tab.type("Clause 6 gap", "3")
+  expect gravel_jobs(tab).size == 2
+  tab.press("0")
+  tab.press("0")
+  expect tab.value("Clause 6 gap") == "300" and gravel_jobs(tab).size == 1
+  tab.type("Clause 7 minimum", "70")
+
+  tab.click("Undo")
+  expect tab.value("Clause 7 minimum") == "100" and tab.value("Clause 6 gap") == "300"
+  tab.click("Undo")
+  expect tab.value("Clause 6 gap") == "50" and tab.is_disabled("Undo")
+}
+
+test "a limit that's typed on past its range goes back to what it was" {
+  tab = open_test_road()
+  tab.type("Clause 1 test 1 amount", "6")
+  for key in ["0", "0", "tab"] { tab.press(key) }
+  expect tab.value("Clause 1 test 1 amount") == "50" and totals(tab)[1] == "300 m"
+  expect tab.is_visible("Clause 1 test 1 amount has to be a whole number, from 0 to 500.")
+}
+
+test "the arrow keys nudge a limit, as far as its measure goes" {
+  tab = open_test_road()
+  tab.press_in("Clause 1 test 1 amount", "down")
+  expect tab.value("Clause 1 test 1 amount") == "45" and totals(tab)[1] == "100 m"
+  for _ in 0..6 { tab.press_in("Clause 4 test 1 amount", "up") }
+  expect tab.value("Clause 4 test 1 amount") == "100"
+}

@@ -3,7 +3,7 @@
 // Rural roads are far shorter than this. The limit catches a distance typed with an extra digit.
 pub const longest_road = 200_000
 
-pub type Meter = Int where 0 <= it <= longest_road, "Give whole meters, from 0 to 200,000."
+pub type Meter = Int where 0 <= it <= longest_road
 
 // A span includes its `from` and stops just short of its `to`, so two spans that meet end to end
 // have no meter in common.

@@ -10,7 +10,7 @@ pub table Measure | label: Str       | unit: Str | limit: Int {
   ditches         | "Ditch blockage" | "%"       | 100
 }
 
-pub type Amount = Int where 0 <= it <= 500, "Give a whole number from 0 to 500."
+pub type Amount = Int where 0 <= it <= 500
 
 // Writes an amount with its unit, as in "40 mm" or "75%".
 pub fn Measure.write(self, amount: Amount) -> Text {

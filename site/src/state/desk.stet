@@ -10,8 +10,12 @@ import ../rules/work_list
 
 var history = undo.History<Project>.new(max_steps: 100)
 
+// A number that's typed key by key is one step of Undo, which is recorded when the typing ends.
+var before_typing: Project? = none
+var is_typing = false
+
 // Undo mustn't erase what another tab has saved.
-live store = storage.slot("gravel-road", example_project(), on.outside_change: @history.clear())
+live store = storage.slot("gravel-road", example_project(), on.outside_change: forget_history())
 
 pub live project = @store.value
 pub live is_unreadable = @store.is_unreadable
@@ -21,28 +25,50 @@ pub live clauses = @project.clauses
 pub live gravelling = @project.gravelling
 pub live plan = Plan(@readings, @road.length, @clauses)
 pub live jobs = work_list.list(@plan, @clauses, @gravelling)
-pub live can_undo = @history.can_undo()
-pub live can_redo = @history.can_redo()
 
-// Every change goes through here, so that each is saved at once and is one step of Undo.
+live has_typed = @before_typing is some(before) and before != @project
+pub live can_undo = @history.can_undo() or @has_typed
+pub live can_redo = @history.can_redo() and not @has_typed
+
+// Every change goes through here, so that each is saved at once and can be undone.
 pub fn change(make_change: pure fn(edit Project)) {
+  if not @is_typing { end_typing() }
   before = @store.change(it => {
     unchanged = copy it
     make_change(edit it)
     unchanged
   })
 
+  if not @is_typing and before != @project { @history.record(before) }
+}
+
+pub fn while_typing(make_change: fn()) {
+  if @before_typing is none { @before_typing = @project }
+  @is_typing = true
+  make_change()
+  @is_typing = false
+}
+
+pub fn end_typing() {
+  before = @before_typing.take() else return
   if before != @project { @history.record(before) }
+}
+
+fn forget_history() {
+  @before_typing = none
+  @history.clear()
 }
 
 pub fn replace(replacement: Project) { change(it => it = copy replacement) }
 
 pub fn step_back() {
+  end_typing()
   var restored = copy @project
   if @history.undo(edit restored) { @store.set(restored) }
 }
 
 pub fn step_forward() {
+  end_typing()
   var restored = copy @project
   if @history.redo(edit restored) { @store.set(restored) }
 }
