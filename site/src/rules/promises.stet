@@ -83,3 +83,20 @@ pub proof fn sound_was_surveyed(
     not spot.verdict.is_surveyed and not spot.verdict.is_sound()
   }
 }
+
+// A reading can be set aside only for a later one, or for one of the same day that's as bad or
+// worse.
+pub proof fn no_reading_is_ignored(readings: [Reading], reading: Reading, meter: Int) {
+  require readings.has(reading) and reading.span.has(meter)
+
+  claim any counted in readings {
+    counted.measure == reading.measure
+      and counted.span.has(meter)
+      and condition_at(readings, meter).amount(reading.measure) == counted.amount
+      and counted.date >= reading.date
+      and (counted.date > reading.date or match reading.measure {
+        :gravel => counted.amount <= reading.amount
+        :ruts | :ditches => counted.amount >= reading.amount
+      })
+  }
+}
