@@ -53,6 +53,15 @@ test "each reading is a bar of its height, colored by the work that it calls for
   expect style(tab, css(".landmark"), "left") == 600
 }
 
+test "a bar that several clauses match has the heaviest one's color, and each limit has a line" {
+  tab = open_test_road()
+  expect drawn(tab, ".ruts", class: "reading").has("heavy_grading 700-780")
+  expect tab.count(css(".ruts hr")) == 2
+  tab.click("Clause 2 is on")
+  expect drawn(tab, ".ruts", class: "reading").has("light_grading 700-780")
+  expect tab.count(css(".ruts hr")) == 1
+}
+
 test "a road with no readings is unknown from end to end" {
   tab = open_project(Project { ..test_project(), readings: [] })
   for lane in [

@@ -51,3 +51,11 @@ test "the diagram follows a cursor that the keys take out of sight" {
   tab.press_in("Place on the road", "right")
   expect showing(tab) == "0+400 to 0+680" and tab.texts(css(".cursor")) == ["0+540"]
 }
+
+test "pointing finds the right place while zoomed in" {
+  tab = open_test_road()
+  tab.type("Show from", "600")
+  width = tab.bounding_box("Place on the road").width
+  tab.point_at("Place on the road", width * 0.35, 200.0)
+  expect tab.texts(css(".outcome h3"))[0] == "S3: Heavy grading"
+}
