@@ -12,6 +12,7 @@ pub fn join(pieces: Strip<Spot>, clauses: [Clause], layer: Layer) -> Strip<Spot>
 
   var joined = pieces
   for treatment in Treatment.all.sorted_by(it => -it.weight) {
+    // Each pass only raises work, so what holds of one holds of them all.
     invariant builds_on(joined, pieces, layer)
 
     if treatment.layer != layer { continue }

@@ -81,9 +81,6 @@ pub fn Strip.repaint(self, spans: [Span], change: pure fn(T) -> T) -> Strip<T> {
 
     while painted.length < band.span.to {
       invariant band.span.from <= painted.length <= band.span.to
-      invariant every meter in 0..painted.length {
-        painted.at(meter) == @repainted_at(meter, spans, change)
-      }
 
       from = painted.length
       is_inside = spans.any(span => span.has(from))

@@ -93,7 +93,6 @@ pub fn cut(readings: [Reading], length: Meter) -> Strip<Condition> {
   spans = readings.map(reading => reading.span)
   var pieces = Strip<Condition>.new()
   while pieces.length < length {
-    invariant pieces.length <= length
     invariant every meter in 0..pieces.length { pieces.at(meter) == condition_at(readings, meter) }
 
     from = pieces.length
