@@ -19,6 +19,17 @@ test "on a phone, every tab fits, and the clauses are one of them" {
   expect tab.count(css(".clause")) == 8 and tab.is_visible(css(".work-list"))
 }
 
+test "the work list's notes aren't cut off on a tablet or a small laptop" {
+  tab = open_test_road()
+  for width in [700, 820, 834, 1240] {
+    tab.resize(width, 900)
+    list = tab.bounding_box(css(".work-list"))
+    expect tab.bounding_boxes(css(".work-list .warning"))
+      .all(note => note.x + note.width <= list.x + list.width)
+    expect not tab.overflows_horizontally(css(".work-list"))
+  }
+}
+
 test "a finger leaves the cursor where it lifts, unless the browser takes over to scroll" {
   tab = open_blank_tab()
   tab.add_touch_screen()

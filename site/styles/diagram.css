@@ -23,6 +23,9 @@
 .tick.at-start span { translate: 0 }
 .tick.at-end span { translate: -100% }
 
+/* The cursor's own label is there. */
+@media screen { .tick.covered span { opacity: 0 } }
+
 .landmark {
   position: absolute;
   top: 0;
@@ -117,7 +120,7 @@
 /* Its height is set, so that the page doesn't jump as the pointer moves along the road. */
 .inspector {
   display: grid;
-  grid-template-columns: minmax(0, 1.35fr) minmax(0, 1fr) minmax(0, 1fr);
+  grid-template-columns: minmax(0, 1.6fr) minmax(0, 1fr) minmax(0, 1fr);
   gap: 0.6rem 1rem;
   min-height: 5.9rem;
   padding: 0.55rem 0.75rem;

@@ -13,3 +13,4 @@
 .lists [role="tabpanel"] { display: grid; grid-template-columns: minmax(0, 1fr); gap: 0.6rem; margin: 0; padding: 0 }
 .lists [role="tab"] { font-weight: 600 }
 .unknown-note { display: flex; align-items: baseline; gap: 0.45rem; margin: 0; font-size: 0.9rem }
+.work-list td :is(.muted, .warning) { overflow-wrap: anywhere }

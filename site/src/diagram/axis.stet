@@ -1,6 +1,7 @@
 // The distances and landmarks along the top of the diagram.
 import ../rules/chainage
 import ../rules/span { Span }
+import ../state/cursor
 import ../state/desk
 import ./frame { across, ticks }
 
@@ -29,6 +30,7 @@ pub view Axis(frame: Span) {
     left = across(frame, meter)
     <span
       class="tick"
+      class.covered={frame.has(cursor.meter) and (left - across(frame, cursor.meter)).abs() < 6.0}
       class.at-start={left < 4.0}
       class.at-end={left > 96.0}
       style.left="{left.round_to(3)}%"

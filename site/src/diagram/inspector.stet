@@ -29,7 +29,7 @@ view Finding(measure: Measure, rivals: List<Reading>) {
         " "
         <small>
           {locale.date(reading.date)}
-          if others > 0 { ", over {others.with_noun("other", "others")}" }
+          if others > 0 { ", overrules {others}" }
         </small>
       </dd>
     } else {

@@ -13,7 +13,7 @@ test "pointing at a place shows its readings, and the clause that chose its work
   tab = open_test_road()
   point_at_meter(tab, 520)
   expect tab.texts(css(".findings dd"))
-    == ["100 mm Nov 1, 2026", "40 mm Nov 9, 2026, over 1 other", "10% Nov 1, 2026"]
+    == ["100 mm Nov 1, 2026", "40 mm Nov 9, 2026, overrules 1", "10% Nov 1, 2026"]
   expect outcomes(tab) == [
     "S2: Light grading",
     "Clause 3 asks for it.",

@@ -13,12 +13,12 @@ pub view JobTable() {
   live rows = desk.jobs.map(job_rows.row)
   live columns = [
     column("name", "Job", sortable: false, width: 56, cell_class: "card-top"),
-    column("treatment", "Treatment", width: 156, cell_class: "card-top"),
-    column("from", "From", width: 88),
-    column("to", "To", sortable: false, width: 88),
-    column("length", "Length", width: 100),
-    column("gravel", "Gravel", width: 104, numeric: true),
-    column("loads", "Loads", sortable: false, width: 72, numeric: true),
+    column("treatment", "Treatment", width: 148, cell_class: "card-top"),
+    column("from", "From", width: 86),
+    column("to", "To", sortable: false, width: 86),
+    column("length", "Length", width: 94),
+    column("gravel", "Gravel", width: 100, numeric: true),
+    column("loads", "Loads", sortable: false, width: 70, numeric: true),
     column("warnings", "Notes", sortable: false, cell_class: "wrap"),
   ]
   live table =
@@ -30,7 +30,7 @@ pub view JobTable() {
       <Icon name={icons.download}/>"Download the work list"
     </button>
   </div>
-  <data_table.Table table={@table} label="Work list" class="work-list" empty={why_empty()}>
+  <data_table.Table table={@table} label="Work list" class="work-list in-pane" empty={why_empty()}>
     view cell(job, field) { <JobCell job={job} field={field}/> }
   </data_table.Table>
   for layer in Layer.all { <UnknownNote layer={layer}/> }

@@ -1,6 +1,6 @@
 // Whether the window has room for the clauses beside the diagram.
 
-const wide_screen = "(width >= 1180px)"
+const wide_screen = "(width >= 1240px)"
 
 pub var is_wide = Window.matches_media(wide_screen)
 
