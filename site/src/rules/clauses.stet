@@ -1,6 +1,7 @@
 // The clauses that a supervisor builds, and what they say that one piece of road needs.
 import ./span { Meter }
 import ./survey { Amount, Condition, Measure }
+import ./terms { calls_for_work }
 import ./treatment { Layer, Treatment, layer_of, weight_of }
 
 pub table Comparison | label: Str {
@@ -42,6 +43,8 @@ pub fn Clause.tests(self) -> List<Test> {
 }
 
 pub fn Clause.asks_for_work(self, condition: Condition) -> Bool {
+  claim result == calls_for_work(self, condition)
+
   @is_on and @effect is :choose(tests) and tests.all(test => test.passes(condition) == true)
 }
 

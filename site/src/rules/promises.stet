@@ -1,10 +1,12 @@
 // The rules that a supervisor relies on, from the readings and clauses that go in to the jobs that
-// come out. Each is proved for every road, every set of clauses and every meter.
+// come out. Each is proved for every road, every set of clauses and every meter, and is worded in
+// the terms of terms.stet.
 import ./clauses { Clause }
 import ./plan { Plan }
 import ./span { Meter }
 import ./survey { Reading, condition_at }
-import ./treatment { Layer, layer_of }
+import ./terms { calls_for_work, covers, found, is_as_good, layer_measured_by, layer_treated_by }
+import ./treatment { Layer }
 
 pub proof fn one_treatment_a_meter(
   readings: [Reading],
@@ -17,13 +19,13 @@ pub proof fn one_treatment_a_meter(
 
   claim every i, a in jobs {
     every j, b in jobs {
-      if a.span.has(meter) and b.span.has(meter) { i == j }
+      if covers(a.span, meter) and covers(b.span, meter) { i == j }
     }
   }
 
   // The surface can't get a second treatment by way of the drainage's list.
   claim every job in plan.jobs(:drainage) {
-    if job.span.has(meter) { job.treatment.layer == :drainage }
+    if covers(job.span, meter) { layer_treated_by(job.treatment) == :drainage }
   }
 }
 
@@ -36,15 +38,13 @@ pub proof fn never_downgraded(
   meter: Int,
 ) {
   require 0 <= meter < length
-  require clauses.has(clause) and clause.asks_for_work(condition_at(readings, meter))
+  require clauses.has(clause) and calls_for_work(clause, condition_at(readings, meter))
 
   spec needed = clause.treatment
   spec plan = Plan(readings, length, clauses)
 
-  claim any job in plan.jobs(needed.layer) {
-    job.span.has(meter)
-      and job.treatment.layer == needed.layer
-      and job.treatment.weight >= needed.weight
+  claim any job in plan.jobs(layer_treated_by(needed)) {
+    covers(job.span, meter) and is_as_good(job.treatment, needed)
   }
 
   prove plan.spots(needed.layer).at(meter)?.work is some(work)
@@ -61,12 +61,12 @@ pub proof fn unsurveyed_is_unknown(
   meter: Int,
 ) {
   require 0 <= meter < length
-  require every reading in readings { not reading.span.has(meter) }
+  require every reading in readings { not covers(reading.span, meter) }
 
   spec plan = Plan(readings, length, clauses)
 
   claim plan.spots(layer).at(meter) is some(spot) and spot.verdict.is_unknown()
-  claim every job in plan.jobs(layer) { not job.span.has(meter) }
+  claim every job in plan.jobs(layer) { not covers(job.span, meter) }
 }
 
 // A meter that lacks even one of a layer's readings is never called sound.
@@ -77,9 +77,12 @@ pub proof fn sound_was_surveyed(
   measure: survey.Measure,
   meter: Int,
 ) {
-  require every reading in readings { not (reading.measure == measure and reading.span.has(meter)) }
+  require every reading in readings {
+    not (reading.measure == measure and covers(reading.span, meter))
+  }
 
-  claim if Plan(readings, length, clauses).spots(layer_of(measure)).at(meter) is some(spot) {
+  claim if Plan(readings, length, clauses).spots(layer_measured_by(measure)).at(meter)
+      is some(spot) {
     not spot.verdict.is_surveyed and not spot.verdict.is_sound()
   }
 }
@@ -87,12 +90,12 @@ pub proof fn sound_was_surveyed(
 // A reading can be set aside only for a later one, or for one of the same day that's as bad or
 // worse.
 pub proof fn no_reading_is_ignored(readings: [Reading], reading: Reading, meter: Int) {
-  require readings.has(reading) and reading.span.has(meter)
+  require readings.has(reading) and covers(reading.span, meter)
 
   claim any counted in readings {
     counted.measure == reading.measure
-      and counted.span.has(meter)
-      and condition_at(readings, meter).amount(reading.measure) == counted.amount
+      and covers(counted.span, meter)
+      and found(condition_at(readings, meter), reading.measure) == counted.amount
       and counted.date >= reading.date
       and (counted.date > reading.date or match reading.measure {
         :gravel => counted.amount <= reading.amount

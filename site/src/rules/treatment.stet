@@ -1,5 +1,6 @@
 // The kinds of work, and which of them is heavier than which.
 import ./survey { Measure }
+import ./terms { is_as_good, layer_treated_by }
 
 // The surface and the drainage are planned apart, so a meter can get one treatment for each.
 pub table Layer | label: Str {
@@ -20,6 +21,13 @@ pub table Treatment | label: Str        | layer: Layer | weight: Int {
 claim every a: Treatment {
   every b: Treatment {
     if a.layer == b.layer and a.weight == b.weight { a == b }
+  }
+}
+
+// The table's layers and weights put the treatments in the order that the promises have.
+claim every given: Treatment {
+  given.layer == layer_treated_by(given) and every needed: Treatment {
+    is_as_good(given, needed) == (given.layer == needed.layer and given.weight >= needed.weight)
   }
 }
 

@@ -1,0 +1,56 @@
+// What the words in the promises mean. They're written out again here, and call none of the
+// planner's helpers, so that a slip in the planner can't change what's promised as well.
+import ./clauses { Clause, Test }
+import ./span { Span }
+import ./survey { Condition, Measure }
+import ./treatment { Layer, Treatment }
+
+pub spec fn covers(span: Span, meter: Int) -> Bool { span.from <= meter and meter < span.to }
+
+pub spec fn layer_treated_by(treatment: Treatment) -> Layer {
+  match treatment {
+    :light_grading | :heavy_grading | :new_gravel => :surface
+    :ditch_cleaning | :ditch_recutting => :drainage
+  }
+}
+
+pub spec fn layer_measured_by(measure: Measure) -> Layer {
+  match measure {
+    :gravel | :ruts => :surface
+    :ditches => :drainage
+  }
+}
+
+// Whether a piece that needs one treatment can be given another without being downgraded.
+pub spec fn is_as_good(given: Treatment, needed: Treatment) -> Bool {
+  match needed {
+    :light_grading => given is :light_grading | :heavy_grading | :new_gravel
+    :heavy_grading => given is :heavy_grading | :new_gravel
+    :new_gravel => given == :new_gravel
+    :ditch_cleaning => given is :ditch_cleaning | :ditch_recutting
+    :ditch_recutting => given == :ditch_recutting
+  }
+}
+
+pub spec fn found(condition: Condition, measure: Measure) -> Int? {
+  match measure {
+    :gravel => condition.gravel
+    :ruts => condition.ruts
+    :ditches => condition.ditches
+  }
+}
+
+// “Under” leaves the limit itself out, and “at least” takes it in. A missing reading meets neither.
+pub spec fn meets(condition: Condition, test: Test) -> Bool {
+  found(condition, test.measure) is some(amount) and match test.comparison {
+    :under => amount < test.amount
+    :at_least => amount >= test.amount
+  }
+}
+
+// The clause is switched on, chooses a treatment, and has all of its tests met.
+pub spec fn calls_for_work(clause: Clause, condition: Condition) -> Bool {
+  clause.is_on
+    and clause.effect is :choose(tests)
+    and every test in tests { meets(condition, test) }
+}
