@@ -47,6 +47,21 @@ pub fn test_project() -> Project {
   }
 }
 
+// Each layer is unknown at both ends and in the middle. The surface also has a hole of one meter.
+pub fn patchy_project() -> Project {
+  readings = [
+    reading(:gravel, 50, 400, 100),
+    reading(:gravel, 500, 700, 100),
+    reading(:gravel, 701, 900, 100),
+    reading(:ruts, 0, 1000, 10),
+    reading(:ruts, 200, 300, 60),
+    reading(:ditches, 100, 300, 10),
+    reading(:ditches, 600, 800, 10),
+  ]
+
+  Project { ..test_project(), readings }
+}
+
 pub fn open_project(project: Project) -> BrowserTab {
   tab = open_tab("/")
   tab.store(:local, "gravel-road", json.encode(project))

@@ -1,7 +1,7 @@
 import csv
 import test_tabs { css }
 import ../rules/project { Project }
-import ../test_road { open_project, open_test_road, table_rows, test_project }
+import ../test_road { open_project, open_test_road, patchy_project, table_rows, test_project }
 
 with test_tabs
 
@@ -41,6 +41,26 @@ test "the list and its download both name the stretches that are unknown" {
   expect csv.rows(tab.downloads()[0].text(), ',')[7..].map(row => row.join("|")) == [
     "|Surface unknown|950|1000|50|||Survey this.",
     "|Drainage unknown|800|1000|200|||Survey this.",
+  ]
+}
+
+test "every unknown stretch is named, however short, and not just a layer's first" {
+  tab = open_project(patchy_project())
+  expect tab.texts(css(".unknown-note")) == [
+    "Surface unknown: 0+000 to 0+050, 0+400 to 0+500, 0+700 to 0+701, 0+900 to 1+000",
+    "Drainage unknown: 0+000 to 0+100, 0+300 to 0+600, 0+800 to 1+000",
+  ]
+
+  tab.click("Download the work list")
+  expect csv.rows(tab.downloads()[0].text(), ',')[1..].map(row => row[..5].join("|")) == [
+    "S1|Heavy grading|200|300|100",
+    "|Surface unknown|0|50|50",
+    "|Surface unknown|400|500|100",
+    "|Surface unknown|700|701|1",
+    "|Surface unknown|900|1000|100",
+    "|Drainage unknown|0|100|100",
+    "|Drainage unknown|300|600|300",
+    "|Drainage unknown|800|1000|200",
   ]
 }
 

@@ -1,7 +1,7 @@
 // The clauses that a supervisor builds, and what they say that one piece of road needs.
 import ./span { Meter }
 import ./survey { Amount, Condition, Measure }
-import ./terms { calls_for_work }
+import ./terms { calls_for_work, could_call_for_work }
 import ./treatment { Layer, Treatment, layer_of, weight_of }
 
 pub table Comparison | label: Str {
@@ -50,6 +50,8 @@ pub fn Clause.asks_for_work(self, condition: Condition) -> Bool {
 
 // Unlike `asks_for_work`, this is also true if the answer waits on a missing reading.
 pub fn Clause.may_ask_for_work(self, condition: Condition) -> Bool {
+  claim result == could_call_for_work(self, condition)
+
   @is_on and @effect is :choose(tests) and tests.all(test => test.passes(condition) != false)
 }
 
@@ -76,6 +78,9 @@ fn heaviest_need(clauses: [Clause], layer: Layer, condition: Condition) -> Treat
 }
 
 pub fn judge(clauses: [Clause], layer: Layer, condition: Condition) -> Verdict {
+  claim result.is_sound() == terms.is_sound(clauses, layer, condition)
+  claim (result.need is not none) == terms.needs_work(clauses, layer, condition)
+
   // Whatever the clauses are, road that nobody has surveyed is unknown.
   claim if condition == Condition {} { result.is_unknown() }
 

@@ -50,6 +50,21 @@ pub fn Plan.spots(self, layer: Layer) -> read Strip<Spot> {
 }
 
 pub fn Plan.unknown(self, layer: Layer) -> List<Span> {
+  spec spots = @spots(layer)
+
+  // The stretches have all of the unknown road, and no other.
+  claim every meter in 0..spots.length {
+    if spots.at(meter) is some(spot) and spot.verdict.is_unknown() {
+      result.any(span => span.has(meter))
+    }
+  }
+
+  claim every span in result {
+    every meter in span.from..span.to {
+      spots.at(meter) is some(spot) and spot.verdict.is_unknown()
+    }
+  }
+
   @spots(layer).spans_where(spot => spot.verdict.is_unknown())
 }
 

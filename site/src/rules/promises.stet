@@ -5,7 +5,10 @@ import ./clauses { Clause }
 import ./plan { Plan }
 import ./span { Meter }
 import ./survey { Reading, condition_at }
-import ./terms { calls_for_work, covers, found, is_as_good, layer_measured_by, layer_treated_by }
+import ./terms {
+  calls_for_work, covers, found, is_as_good, is_sound, needs_work, layer_measured_by,
+  layer_treated_by,
+}
 import ./treatment { Layer }
 
 pub proof fn one_treatment_a_meter(
@@ -66,7 +69,27 @@ pub proof fn unsurveyed_is_unknown(
   spec plan = Plan(readings, length, clauses)
 
   claim plan.spots(layer).at(meter) is some(spot) and spot.verdict.is_unknown()
+  claim any stretch in plan.unknown(layer) { covers(stretch, meter) }
   claim every job in plan.jobs(layer) { not covers(job.span, meter) }
+}
+
+// The unknown stretches have every meter that's neither sound nor known to need work, and no other.
+pub proof fn unknown_is_listed(
+  readings: [Reading],
+  length: Meter,
+  clauses: [Clause],
+  layer: Layer,
+  meter: Int,
+) {
+  spec condition = condition_at(readings, meter)
+  spec is_listed = any stretch in Plan(readings, length, clauses).unknown(layer) {
+    covers(stretch, meter)
+  }
+
+  claim is_listed
+    == (0 <= meter < length
+      and not is_sound(clauses, layer, condition)
+      and not needs_work(clauses, layer, condition))
 }
 
 // A meter that lacks even one of a layer's readings is never called sound.

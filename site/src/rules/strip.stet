@@ -98,7 +98,21 @@ pub spec fn Strip.repainted_at(self, meter: Int, spans: [Span], change: pure fn(
 
 // Returns the longest unbroken stretches whose values pass the test, in order.
 pub fn Strip.spans_where(self, is_wanted: pure fn(T) -> Bool) -> List<Span> {
-  @map(is_wanted).bands.filter(band => band.value).map(band => band.span)
+  claim every meter in 0..@length {
+    if @at(meter).map(is_wanted) == true { result.any(span => span.has(meter)) }
+  }
+
+  claim every span in result {
+    every meter in span.from..span.to { @at(meter).map(is_wanted) == true }
+  }
+
+  marked = @map(is_wanted)
+  spans = marked.bands.filter(band => band.value).map(band => band.span)
+  prove every band in marked.bands {
+    if band.value { spans.has(band.span) }
+  }
+
+  spans
 }
 
 // Counts the meters whose values pass the test, on the whole road or only `within` a part of it.

@@ -54,3 +54,26 @@ pub spec fn calls_for_work(clause: Clause, condition: Condition) -> Bool {
     and clause.effect is :choose(tests)
     and every test in tests { meets(condition, test) }
 }
+
+// The clause calls for work, or would if the missing readings turned out badly.
+pub spec fn could_call_for_work(clause: Clause, condition: Condition) -> Bool {
+  clause.is_on and clause.effect is :choose(tests) and every test in tests {
+    found(condition, test.measure) is none or meets(condition, test)
+  }
+}
+
+// The layer has each of its readings, and no clause could call for work on it.
+pub spec fn is_sound(clauses: [Clause], layer: Layer, condition: Condition) -> Bool {
+  (every measure: Measure {
+    if layer_measured_by(measure) == layer { found(condition, measure) is not none }
+  })
+    and every clause in clauses {
+      if layer_treated_by(clause.treatment) == layer { not could_call_for_work(clause, condition) }
+    }
+}
+
+pub spec fn needs_work(clauses: [Clause], layer: Layer, condition: Condition) -> Bool {
+  any clause in clauses {
+    layer_treated_by(clause.treatment) == layer and calls_for_work(clause, condition)
+  }
+}
