@@ -10,9 +10,13 @@ import ./treatment { Layer, Treatment }
 pub data Job { span: Span, treatment: Treatment }
 
 pub type Plan { pub readonly pieces: Strip<Condition>, surface: Strip<Spot>, drainage: Strip<Spot> }
+  // A layer has only its own kinds of work.
+  claim every meter in 0..@surface.length { @surface.at(meter)?.work?.layer != :drainage }
+  claim every meter in 0..@drainage.length { @drainage.at(meter)?.work?.layer != :surface }
 
 pub fn Plan.new(readings: [Reading], length: Meter, clauses: [Clause]) -> Plan {
   claim never panics
+  claim terminates
   claim every layer: Layer { result.spots(layer).length == length }
 
   // Each meter keeps the verdict on its own readings, and gets work of its own layer.
@@ -87,6 +91,8 @@ pub fn Plan.jobs(self, layer: Layer) -> List<Job> {
   claim every job in result {
     every meter in job.span.from..job.span.to { spots.at(meter)?.work == job.treatment }
   }
+
+  claim every job in result { job.treatment.layer == layer }
 
   bands = @spots(layer).map(spot => spot.work).bands
   var jobs = List<Job>()

@@ -1,7 +1,8 @@
-// The rules that a supervisor relies on, from the readings and clauses that go in to the jobs that
-// come out. Each is proved for every road, every set of clauses and every meter, and is worded in
-// the terms of terms.stet.
+// The rules that a supervisor relies on, from the readings and clauses that go in to the work list
+// that comes out. Each is proved for every road, every set of clauses and every meter, and is
+// worded in the terms of terms.stet.
 import ./clauses { Clause }
+import ./gravel { Gravelling }
 import ./plan { Plan }
 import ./span { Meter }
 import ./survey { Reading, condition_at }
@@ -10,33 +11,33 @@ import ./terms {
   layer_treated_by,
 }
 import ./treatment { Layer }
+import ./work_list
 
+// No meter is in two of the list's surface jobs, or in two of its drainage jobs.
 pub proof fn one_treatment_a_meter(
   readings: [Reading],
   length: Meter,
   clauses: [Clause],
+  gravelling: Gravelling,
   meter: Int,
 ) {
-  spec plan = Plan(readings, length, clauses)
-  spec jobs = plan.jobs(:surface)
+  spec jobs = work_list.list(Plan(readings, length, clauses), clauses, gravelling)
 
   claim every i, a in jobs {
     every j, b in jobs {
-      if covers(a.span, meter) and covers(b.span, meter) { i == j }
+      if i != j and covers(a.span, meter) and covers(b.span, meter) {
+        layer_treated_by(a.treatment) != layer_treated_by(b.treatment)
+      }
     }
-  }
-
-  // The surface can't get a second treatment by way of the drainage's list.
-  claim every job in plan.jobs(:drainage) {
-    if covers(job.span, meter) { layer_treated_by(job.treatment) == :drainage }
   }
 }
 
-// Wherever a clause asks for a treatment, there's a job of that treatment or a heavier one.
+// Wherever a clause calls for a treatment, the list has a job of that treatment or a heavier one.
 pub proof fn never_downgraded(
   readings: [Reading],
   length: Meter,
   clauses: [Clause],
+  gravelling: Gravelling,
   clause: Clause,
   meter: Int,
 ) {
@@ -46,7 +47,7 @@ pub proof fn never_downgraded(
   spec needed = clause.treatment
   spec plan = Plan(readings, length, clauses)
 
-  claim any job in plan.jobs(layer_treated_by(needed)) {
+  claim any job in work_list.list(plan, clauses, gravelling) {
     covers(job.span, meter) and is_as_good(job.treatment, needed)
   }
 
@@ -60,6 +61,7 @@ pub proof fn unsurveyed_is_unknown(
   readings: [Reading],
   length: Meter,
   clauses: [Clause],
+  gravelling: Gravelling,
   layer: Layer,
   meter: Int,
 ) {
@@ -70,7 +72,26 @@ pub proof fn unsurveyed_is_unknown(
 
   claim plan.spots(layer).at(meter) is some(spot) and spot.verdict.is_unknown()
   claim any stretch in plan.unknown(layer) { covers(stretch, meter) }
-  claim every job in plan.jobs(layer) { not covers(job.span, meter) }
+  claim every job in work_list.list(plan, clauses, gravelling) { not covers(job.span, meter) }
+}
+
+// Whoever reads the work list takes what it leaves out to be sound, and that's safe.
+pub proof fn what_is_left_out_is_sound(
+  readings: [Reading],
+  length: Meter,
+  clauses: [Clause],
+  gravelling: Gravelling,
+  layer: Layer,
+  meter: Int,
+) {
+  require 0 <= meter < length
+
+  spec plan = Plan(readings, length, clauses)
+
+  claim is_sound(clauses, layer, condition_at(readings, meter))
+    or plan.unknown(layer).any(stretch => covers(stretch, meter))
+    or work_list.list(plan, clauses, gravelling)
+      .any(job => covers(job.span, meter) and layer_treated_by(job.treatment) == layer)
 }
 
 // The unknown stretches have every meter that's neither sound nor known to need work, and no other.

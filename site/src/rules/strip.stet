@@ -19,6 +19,8 @@ pub type Strip<T: Equal + Copy + Owned> {
   claim every j in 0..@bands.size {
     every i in 0..j { @bands[i].span.to <= @bands[j].span.from }
   }
+  // This keeps a sum over the bands from overflowing.
+  claim @bands.size <= @length
   // A band ends only where the value changes.
   claim every i in 1..@bands.size { @bands[i - 1].value != @bands[i].value }
 

@@ -19,16 +19,54 @@ pub data Item {
   gravel: Order?,
 }
 
+pub spec fn Item.job(self) -> Job { Job { span: @span, treatment: @treatment } }
+
 // Lists the jobs of both layers in the order that they start.
 pub fn list(plan: Plan, clauses: [Clause], gravelling: Gravelling) -> List<Item> {
-  var items = List<Item>()
-  for layer in Layer.all {
-    for i, job in plan.jobs(layer) {
-      items.push(item("{layer.label.first_bytes(1)}{i + 1}", job, plan, clauses, gravelling))
+  claim never panics
+  claim terminates
+
+  // Each of the plan's jobs is listed, and nothing else is.
+  claim every layer: Layer {
+    every job in plan.jobs(layer) {
+      any it in result { it.job() == job }
     }
   }
 
-  items.sorted_by(it => it.span.from)
+  claim every it in result { plan.jobs(it.treatment.layer).has(it.job()) }
+  claim every j in 0..result.size {
+    every i in 0..j { are_apart(result[i], result[j]) }
+  }
+
+  claim every i in 1..result.size { result[i - 1].span.from <= result[i].span.from }
+
+  items =
+    items_on(:surface, plan, clauses, gravelling) + items_on(:drainage, plan, clauses, gravelling)
+  spec unsorted = items
+  prove every j in 0..unsorted.size {
+    every i in 0..j { are_apart(unsorted[i], unsorted[j]) }
+  }
+
+  sorted = items.sorted_by(it => it.span.from)
+  proof permutation_all_pairs(sorted, unsorted, (a, b) => are_apart(a, b))
+  proof permutation_has_same_items(sorted, unsorted)
+  sorted
+}
+
+pub spec fn are_apart(a: Item, b: Item) -> Bool {
+  a.treatment.layer != b.treatment.layer or a.span.to <= b.span.from or b.span.to <= a.span.from
+}
+
+fn items_on(layer: Layer, plan: Plan, clauses: [Clause], gravelling: Gravelling) -> List<Item> {
+  claim result.size == plan.jobs(layer).size
+  claim every i, job in plan.jobs(layer) { result[i].job() == job }
+
+  var items = List<Item>()
+  for i, job in plan.jobs(layer) {
+    items.push(item("{layer.label.first_bytes(1)}{i + 1}", job, plan, clauses, gravelling))
+  }
+
+  items
 }
 
 fn item(name: Str, job: Job, plan: Plan, clauses: [Clause], gravelling: Gravelling) -> Item {
