@@ -2,6 +2,7 @@
 import ./span { Span }
 import ./strip { Strip }
 import ./survey { Amount, Condition }
+import ./terms { is_right_order, layer_needed }
 
 pub type Meters = Decimal(1)
 pub type Width = Meters where 2.0 <= it <= 15.0, "Give a width from 2 to 15 m."
@@ -33,9 +34,14 @@ pub fn Gravelling.layer_over(self, depth: Amount?) -> Int {
 }
 
 pub fn Gravelling.order(self, pieces: Strip<Condition>, job: Span) -> Order {
-  @order_for(
-    pieces.bands.sum(piece => piece.span.meters_shared(job) * @layer_over(piece.value.gravel))
-  )
+  claim if job.to <= pieces.length { is_right_order(result, self, @layers_along(pieces, job)) }
+
+  @order_for(pieces.total(job, condition => @layer_over(condition.gravel)))
+}
+
+// The layer that each meter of a job needs, added up one meter at a time.
+pub spec fn Gravelling.layers_along(self, pieces: Strip<Condition>, job: Span) -> Int {
+  range_list(job.from, job.to).sum(meter => layer_needed(self, pieces.at(meter) else Condition {}))
 }
 
 // Lengths are in meters, layers in millimeters, widths in tenths of a meter and the allowance in
@@ -44,11 +50,7 @@ const units_per_cubic_meter = 1000 * 10 * 100
 
 // `side_area` is each piece's length times its layer, added up.
 fn Gravelling.order_for(self, side_area: Int) -> Order {
-  spec exact = side_area * @width.units * (100 + @allowance)
-
-  // The order is never short, and is over by less than one cubic meter and less than one load.
-  claim 0 <= result.cubic_meters * 1_000_000 - exact < 1_000_000
-  claim 0 <= result.loads * @tipper - result.cubic_meters < @tipper
+  claim is_right_order(result, self, side_area)
 
   cubic_meters = (side_area * @width.units * (100 + @allowance)).ceil_div(units_per_cubic_meter)
   Order { cubic_meters, loads: cubic_meters.ceil_div(@tipper) }

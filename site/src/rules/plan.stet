@@ -18,6 +18,8 @@ pub fn Plan.new(readings: [Reading], length: Meter, clauses: [Clause]) -> Plan {
   claim never panics
   claim terminates
   claim every layer: Layer { result.spots(layer).length == length }
+  claim result.pieces.length == length
+  claim every meter in 0..length { result.pieces.at(meter) == condition_at(readings, meter) }
 
   // Each meter keeps the verdict on its own readings, and gets work of its own layer.
   claim every layer: Layer {

@@ -7,11 +7,11 @@ import ./plan { Plan }
 import ./span { Meter }
 import ./survey { Reading, condition_at }
 import ./terms {
-  calls_for_work, covers, found, is_as_good, is_sound, needs_work, layer_measured_by,
-  layer_treated_by,
+  calls_for_work, covers, found, is_as_good, is_right_order, is_sound, layer_needed, needs_work,
+  layer_measured_by, layer_treated_by,
 }
 import ./treatment { Layer }
-import ./work_list
+import ./work_list { Item }
 
 // No meter is in two of the list's surface jobs, or in two of its drainage jobs.
 pub proof fn one_treatment_a_meter(
@@ -146,4 +146,27 @@ pub proof fn no_reading_is_ignored(readings: [Reading], reading: Reading, meter:
         :ruts | :ditches => counted.amount >= reading.amount
       })
   }
+}
+
+// A job of new gravel has an order that covers every meter of it, however short its pieces are.
+pub proof fn gravel_is_enough(
+  readings: [Reading],
+  length: Meter,
+  clauses: [Clause],
+  gravelling: Gravelling,
+  job: Item,
+) {
+  require work_list.list(Plan(readings, length, clauses), clauses, gravelling).has(job)
+
+  spec meters = range_list(job.span.from, job.span.to)
+  spec layers = meters.sum(meter => layer_needed(gravelling, condition_at(readings, meter)))
+
+  claim (job.gravel is not none) == (job.treatment == :new_gravel)
+  claim if job.gravel is some(order) { is_right_order(order, gravelling, layers) }
+
+  spec plan = Plan(readings, length, clauses)
+  prove job.is_ordered_for(plan, gravelling)
+  prove plan.spots(job.treatment.layer).at(job.span.to - 1)?.work == job.treatment
+  prove job.span.to <= length
+  prove layers == gravelling.layers_along(plan.pieces, job.span)
 }

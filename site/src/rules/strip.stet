@@ -119,5 +119,40 @@ pub fn Strip.spans_where(self, is_wanted: pure fn(T) -> Bool) -> List<Span> {
 
 // Counts the meters whose values pass the test, on the whole road or only `within` a part of it.
 pub fn Strip.meters_where(self, is_wanted: pure fn(T) -> Bool, within: Span = any_road) -> Int {
-  @bands.sum(band => if is_wanted(band.value) { band.span.meters_shared(within) } else { 0 })
+  @total(within, value => if is_wanted(value) { 1 } else { 0 })
+}
+
+// Adds up an amount for each meter of the road that's `within` a span.
+pub fn Strip.total(self, within: Span, amount_of: pure fn(T) -> Int) -> Int {
+  claim result == @total_by_meter(within.from, min(within.to, @length), amount_of)
+
+  var total = 0
+  for i, band in @bands {
+    invariant total == @total_by_meter(within.from, min(within.to, @end_of(i)), amount_of)
+
+    amount = amount_of(band.value)
+
+    // Every meter of a band has the same amount, so they can be added all at once.
+    spec from = max(within.from, band.span.from)
+    spec to = min(within.to, band.span.to)
+    prove if from < to {
+      @total_by_meter(within.from, to, amount_of) == total + (to - from) * amount
+    } by {
+      range_list_join(within.from, from, to)
+      sum_bounds(range_list(from, to), meter => @at(meter).map(amount_of) else 0, amount, amount)
+    }
+
+    total += band.span.meters_shared(within) * amount
+  }
+
+  total
+}
+
+pub spec fn Strip.total_by_meter(self, from: Int, to: Int, amount_of: pure fn(T) -> Int) -> Int {
+  range_list(from, to).sum(meter => @at(meter).map(amount_of) else 0)
+}
+
+// Where the first `count` bands end.
+spec fn Strip.end_of(self, count: Int) -> Int {
+  if count == 0 { 0 } else { @bands[count - 1].span.to }
 }

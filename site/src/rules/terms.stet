@@ -1,6 +1,7 @@
 // What the words in the promises mean. They're written out again here, and call none of the
 // planner's helpers, so that a slip in the planner can't change what's promised as well.
 import ./clauses { Clause, Test }
+import ./gravel { Gravelling, Order }
 import ./span { Span }
 import ./survey { Condition, Measure }
 import ./treatment { Layer, Treatment }
@@ -76,4 +77,19 @@ pub spec fn needs_work(clauses: [Clause], layer: Layer, condition: Condition) ->
   any clause in clauses {
     layer_treated_by(clause.treatment) == layer and calls_for_work(clause, condition)
   }
+}
+
+// The millimeters to lay: enough to reach the full depth, and at least the thinnest layer. Where
+// the depth wasn't measured, none is left.
+pub spec fn layer_needed(gravelling: Gravelling, condition: Condition) -> Int {
+  max(gravelling.full_depth - (condition.gravel else 0), gravelling.thinnest_layer)
+}
+
+// The order is never short, and is over by less than one cubic meter and less than one load.
+// `layers` is the millimeters to lay on each meter of the job, added up.
+pub spec fn is_right_order(order: Order, gravelling: Gravelling, layers: Int) -> Bool {
+  // Thousandths of a meter deep, times tenths wide, times a percentage, are millionths of a m³.
+  exact = layers * gravelling.width.units * (100 + gravelling.allowance)
+  0 <= order.cubic_meters * 1_000_000 - exact < 1_000_000
+    and 0 <= order.loads * gravelling.tipper - order.cubic_meters < gravelling.tipper
 }

@@ -21,6 +21,15 @@ pub data Item {
 
 pub spec fn Item.job(self) -> Job { Job { span: @span, treatment: @treatment } }
 
+// New gravel has the order for its own stretch, and other work has none.
+pub spec fn Item.is_ordered_for(self, plan: Plan, gravelling: Gravelling) -> Bool {
+  if @treatment == :new_gravel {
+    @gravel == gravelling.order(plan.pieces, @span)
+  } else {
+    @gravel is none
+  }
+}
+
 // Lists the jobs of both layers in the order that they start.
 pub fn list(plan: Plan, clauses: [Clause], gravelling: Gravelling) -> List<Item> {
   claim never panics
@@ -39,6 +48,7 @@ pub fn list(plan: Plan, clauses: [Clause], gravelling: Gravelling) -> List<Item>
   }
 
   claim every i in 1..result.size { result[i - 1].span.from <= result[i].span.from }
+  claim every it in result { it.is_ordered_for(plan, gravelling) }
 
   items =
     items_on(:surface, plan, clauses, gravelling) + items_on(:drainage, plan, clauses, gravelling)
@@ -60,6 +70,7 @@ pub spec fn are_apart(a: Item, b: Item) -> Bool {
 fn items_on(layer: Layer, plan: Plan, clauses: [Clause], gravelling: Gravelling) -> List<Item> {
   claim result.size == plan.jobs(layer).size
   claim every i, job in plan.jobs(layer) { result[i].job() == job }
+  claim every it in result { it.is_ordered_for(plan, gravelling) }
 
   var items = List<Item>()
   for i, job in plan.jobs(layer) {
@@ -89,6 +100,9 @@ fn item(name: Str, job: Job, plan: Plan, clauses: [Clause], gravelling: Gravelli
 
 // Each job is ordered for by itself, so the total is the sum of the list's rounded figures.
 pub fn total_gravel(items: [Item]) -> Order {
+  claim result.cubic_meters == items.sum(it => it.gravel?.cubic_meters else 0)
+  claim result.loads == items.sum(it => it.gravel?.loads else 0)
+
   orders = items.filter_map(it => it.gravel)
   Order { cubic_meters: orders.sum(it => it.cubic_meters), loads: orders.sum(it => it.loads) }
 }
