@@ -1,7 +1,7 @@
 // The clauses that a supervisor builds, and what they say that one piece of road needs.
 import ./span { Meter }
 import ./survey { Amount, Condition, Measure }
-import ./terms { calls_for_work, could_call_for_work }
+import ./terms { calls_for_work, could_call_for_work, joins }
 import ./treatment { Layer, Treatment, layer_of, weight_of }
 
 pub table Comparison | label: Str {
@@ -118,6 +118,8 @@ pub proof fn sound_stays_sound(clauses: [Clause], layer: Layer, now: Condition, 
 
 // The longest gap that the clauses bridge for a treatment, which is 0 if none of them does.
 pub fn longest_gap(clauses: [Clause], treatment: Treatment) -> Meter {
+  claim result == 0 or clauses.any(clause => joins(clause, treatment))
+
   var longest: Meter = 0
   for clause in clauses {
     if clause.is_on and clause.treatment == treatment and clause.effect is :bridge(gap) {
@@ -130,6 +132,8 @@ pub fn longest_gap(clauses: [Clause], treatment: Treatment) -> Meter {
 
 // The length that the clauses want a treatment's jobs to reach, which is 0 if none of them says.
 pub fn minimum_length(clauses: [Clause], treatment: Treatment) -> Meter {
+  claim result == 0 or clauses.any(clause => joins(clause, treatment))
+
   var minimum: Meter = 0
   for clause in clauses {
     if clause.is_on and clause.treatment == treatment and clause.effect is :minimum(length) {

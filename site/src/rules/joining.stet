@@ -4,16 +4,17 @@ import ./clauses { Clause, longest_gap, minimum_length }
 import ./span { Meter, Span }
 import ./spot { Reason, Spot }
 import ./strip { Strip }
+import ./terms { joins }
 import ./treatment { Layer, Treatment, weight_of }
 
 // Heavier work is settled first, since lighter work has to fit around it.
 pub fn join(pieces: Strip<Spot>, clauses: [Clause], layer: Layer) -> Strip<Spot> {
-  claim builds_on(result, pieces, layer)
+  claim builds_on(result, pieces, layer, work => clauses.any(clause => joins(clause, work)))
 
   var joined = pieces
   for treatment in Treatment.all.sorted_by(it => -it.weight) {
     // Each pass only raises work, so what holds of one holds of them all.
-    invariant builds_on(joined, pieces, layer)
+    invariant builds_on(joined, pieces, layer, work => clauses.any(clause => joins(clause, work)))
 
     if treatment.layer != layer { continue }
     (gap, minimum) = (longest_gap(clauses, treatment), minimum_length(clauses, treatment))
@@ -27,20 +28,32 @@ pub fn join(pieces: Strip<Spot>, clauses: [Clause], layer: Layer) -> Strip<Spot>
   joined
 }
 
-// Each meter has the same findings as before, and either the same work or another of its layer's.
-pub spec fn builds_on(after: Strip<Spot>, before: Strip<Spot>, layer: Layer) -> Bool {
+// Each meter has the same findings as before, and either the same work or another of its layer's
+// that may be added.
+pub spec fn builds_on(
+  after: Strip<Spot>,
+  before: Strip<Spot>,
+  layer: Layer,
+  may_add: pure fn(Treatment) -> Bool,
+) -> Bool {
   after.length == before.length and every meter in 0..before.length {
     after.at(meter) is some(now)
       and before.at(meter) is some(was)
       and now.condition == was.condition
       and now.verdict == was.verdict
-      and (now.work == was.work or now.work?.layer == layer)
+      and (now.work == was.work
+        or (now.work is some(work) and work.layer == layer and may_add(work)))
   }
 }
 
 fn raise(spots: Strip<Spot>, spans: [Span], treatment: Treatment, reason: Reason) -> Strip<Spot> {
   require reason != :needed
-  claim builds_on(result, spots, treatment.layer)
+  claim builds_on(
+    result,
+    spots,
+    treatment.layer,
+    work => work == treatment and not spans.is_empty(),
+  )
 
   spots.repaint(spans, spot => spot.raised(treatment, reason))
 }
@@ -56,6 +69,8 @@ fn ground(spot: Spot, treatment: Treatment) -> Ground {
 
 // A gap has the treatment on one side, and the same or heavier work on the other.
 fn short_gaps(spots: Strip<Spot>, treatment: Treatment, longest: Meter) -> List<Span> {
+  claim if longest == 0 { result.is_empty() }
+
   bands = spots.map(spot => ground(spot, treatment)).bands
   var gaps = List<Span>()
   for i in 1..bands.size - 1 {
@@ -72,6 +87,8 @@ fn short_gaps(spots: Strip<Spot>, treatment: Treatment, longest: Meter) -> List<
 // Returns what each short job should grow to. Its room ends at unknown road, at heavier work or at
 // an end of the road.
 fn longer_jobs(spots: Strip<Spot>, treatment: Treatment, minimum: Meter) -> List<Span> {
+  claim if minimum == 0 { result.is_empty() }
+
   jobs = spots.spans_where(spot => spot.work == treatment)
   var grown = List<Span>()
   for room in spots.spans_where(spot => spot.has_room_for(treatment)) {

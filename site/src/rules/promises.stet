@@ -7,8 +7,8 @@ import ./plan { Plan }
 import ./span { Meter }
 import ./survey { Reading, condition_at }
 import ./terms {
-  calls_for_work, covers, found, is_as_good, is_right_order, is_sound, layer_needed, needs_work,
-  layer_measured_by, layer_treated_by,
+  calls_for_work, covers, found, is_as_good, is_right_order, is_sound, joins, layer_needed,
+  needs_work, layer_measured_by, layer_treated_by,
 }
 import ./treatment { Layer }
 import ./work_list { Item }
@@ -54,6 +54,28 @@ pub proof fn never_downgraded(
   prove plan.spots(needed.layer).at(meter)?.work is some(work)
     and work.layer == needed.layer
     and work.weight >= needed.weight
+}
+
+// A meter gets only a treatment that a clause calls for there, or that a clause joins.
+pub proof fn no_work_unasked(
+  readings: [Reading],
+  length: Meter,
+  clauses: [Clause],
+  gravelling: Gravelling,
+  job: Item,
+  meter: Int,
+) {
+  require work_list.list(Plan(readings, length, clauses), clauses, gravelling).has(job)
+  require covers(job.span, meter)
+
+  claim meter < length
+  claim any clause in clauses {
+    joins(clause, job.treatment)
+      or (clause.treatment == job.treatment
+        and calls_for_work(clause, condition_at(readings, meter)))
+  }
+
+  prove Plan(readings, length, clauses).spots(job.treatment.layer).at(meter)?.work == job.treatment
 }
 
 // A meter with no readings is unknown on both layers, and is in no job.

@@ -1,6 +1,7 @@
 // What the plan says about one place on one layer of the road.
 import ./clauses { Clause, Verdict, judge }
 import ./survey { Condition }
+import ./terms { joins }
 import ./treatment { Layer, Treatment, weight_of }
 
 // Why a place gets the work that it does.
@@ -33,6 +34,11 @@ pub spec fn Spot.follows(self, clauses: [Clause], layer: Layer, condition: Condi
   @condition == condition
     and @verdict == judge(clauses, layer, condition)
     and (@work is none or @work?.layer == layer)
+    and (@work == @verdict.need or @is_joined_by(clauses))
+}
+
+pub spec fn Spot.is_joined_by(self, clauses: [Clause]) -> Bool {
+  @work is some(work) and clauses.any(clause => joins(clause, work))
 }
 
 // Whether a job of this treatment could run through here.

@@ -79,6 +79,11 @@ pub spec fn needs_work(clauses: [Clause], layer: Layer, condition: Condition) ->
   }
 }
 
+// The clause is switched on, and bridges this treatment's gaps or lengthens its jobs.
+pub spec fn joins(clause: Clause, treatment: Treatment) -> Bool {
+  clause.is_on and clause.treatment == treatment and clause.effect is :bridge(_) | :minimum(_)
+}
+
 // The millimeters to lay: enough to reach the full depth, and at least the thinnest layer. Where
 // the depth wasn't measured, none is left.
 pub spec fn layer_needed(gravelling: Gravelling, condition: Condition) -> Int {
