@@ -1,36 +1,51 @@
-// These tests draw a road with a letter for each meter: l, h and g for light grading, heavy grading
-// and new gravel, a dot for sound road, and a question mark for road that wasn't surveyed.
+// These tests draw a road in the letters of slow_joining.tests. A capital is work on road that's
+// only partly surveyed, and an exclamation mark is unknown road that has one good reading.
 import ./fixtures { bridge, choose, minimum }
+import ./slow_joining { bridge_slowly, heaviest_first, lengthen_slowly, letter_for }
 import ./survey { Condition }
 
 table condition_of(letter: Char) -> Condition {
   'l'  => Condition { gravel: 100, ruts: 30 }
   'h'  => Condition { gravel: 100, ruts: 60 }
   'g'  => Condition { gravel: 10, ruts: 0 }
-  '.'  => Condition { gravel: 100, ruts: 0 }
+  'c'  => Condition { gravel: 100, ditches: 40 }
+  'r'  => Condition { gravel: 100, ditches: 80 }
+  'L'  => Condition { ruts: 30 }
+  'H'  => Condition { ruts: 60 }
+  'G'  => Condition { gravel: 10 }
+  'C'  => Condition { ditches: 40 }
+  'R'  => Condition { gravel: 0 }
+  '.'  => Condition { gravel: 100, ruts: 0, ditches: 0 }
+  '!'  => Condition { gravel: 100 }
   else => Condition {}
 }
 
 fn letter_of(spot: Spot) -> Text {
-  match spot.work {
-    some(treatment) => ["l", "h", "g"][treatment.weight - 1]
-    none => if spot.verdict.is_sound() { "." } else { "?" }
+  if spot.verdict.is_unknown() {
+    return if spot.condition == Condition {} { "?" } else { "!" }
   }
+
+  letter = "{Char(spot.work.map(letter_for) else '.')}"
+  if spot.verdict.is_surveyed { letter } else { letter.upper_ascii() }
 }
 
-fn joined(road: Str, joins: List<Clause>) -> Text {
+fn joined(road: Str, joins: List<Clause>, layer: Layer = :surface) -> Text {
   clauses = joins + [
     choose(:light_grading, :ruts, :at_least, 25),
     choose(:heavy_grading, :ruts, :at_least, 50),
     choose(:new_gravel, :gravel, :under, 50),
+    choose(:ditch_cleaning, :ditches, :at_least, 30),
+    choose(:ditch_recutting, :ditches, :at_least, 75),
+    // Drainage can only be partly surveyed if one of its clauses tests the surface.
+    choose(:ditch_recutting, :gravel, :under, 5),
   ]
 
   var pieces = Strip<Spot>.new()
   for letter in road.chars {
-    pieces.extend(pieces.length + 1, Spot(clauses, :surface, condition_of(letter)))
+    pieces.extend(pieces.length + 1, Spot(clauses, layer, condition_of(letter)))
   }
 
-  spots = join(pieces, clauses, :surface)
+  spots = join(pieces, clauses, layer)
   spots.bands.map(band => letter_of(band.value).repeat(band.span.length())).join("")
 }
 
@@ -76,71 +91,66 @@ test "lighter work that heavier work has eaten into is lengthened again" {
   expect joined(".glll...", [minimum(:new_gravel, 3), minimum(:light_grading, 3)]) == "ggglll.."
 }
 
-// The rest of this file is a slow model of joining, which works on the letters one at a time.
+test "partly surveyed work is joined like any other, and is still partly surveyed" {
+  expect joined("G.LHg", [bridge(:new_gravel, 3)]) == "GgGGg"
+  expect joined(".LH...", [minimum(:heavy_grading, 3)]) == ".HHh.."
+}
 
-type Letter = light | heavy | gravel | sound | unknown
+test "one good reading doesn't let joining cross unknown road" {
+  expect joined("g!g!.", [bridge(:new_gravel, 9), minimum(:new_gravel, 9)]) == "g!g!."
+}
+
+test "drainage is joined in the same way, by its own clauses alone" {
+  expect joined("r.cR.c?c", [bridge(:ditch_recutting, 2), bridge(:ditch_cleaning, 1)], :drainage)
+    == "rrrRcc?c"
+  expect joined("rC...", [minimum(:ditch_cleaning, 3)], :drainage) == "rCcc."
+  expect joined("c.c", [bridge(:light_grading, 9), minimum(:new_gravel, 9)], :drainage) == "c.c"
+}
+
+type Letter = Int where 0 <= it <= 9
 type Length = Int where 0 <= it <= 8
 
-const letters = "lhg.?"
-
-fn rank(letter: u8) -> Int {
-  ".lhg?".find(letter) else panic("that's not one of the letters")
+// Sound road comes up more often than the rest, so that there's room to join.
+table letters_of(layer: Layer) -> Str {
+  :surface  => "lhg.?LHG!."
+  :drainage => "crc.?CR.!."
 }
 
-fn bridge_slowly(road: [u8], letter: u8, longest: Int) -> List<u8> {
-  List.filled_by(road.size, meter => {
-    var left = meter, right = meter
-    while left >= 0 and rank(road[left]) < rank(letter) { left -= 1 }
-    while right < road.size and rank(road[right]) < rank(letter) { right += 1 }
-    if left == meter or left < 0 or right == road.size { return road[meter] }
-
-    ends = [road[left], road[right]]
-    if ends.has(letter) and not ends.has('?') and right - left - 1 <= longest {
-      letter
-    } else {
-      road[meter]
-    }
-  })
-}
-
-fn lengthen_slowly(road: [u8], letter: u8, length: Int) -> List<u8> {
-  var grown: List<u8> = road
-  for start in 0..road.size {
-    if road[start] != letter or (start > 0 and road[start - 1] == letter) { continue }
-    var from = start, to = start
-    while to < road.size and road[to] == letter { to += 1 }
-
-    // The two ends take turns, and one that's blocked misses its turn.
-    for _ in 0..length {
-      if to - from < length and to < road.size and rank(road[to]) <= rank(letter) { to += 1 }
-      if to - from < length and from > 0 and rank(road[from - 1]) <= rank(letter) { from -= 1 }
-    }
-
-    grown[from..to].fill(letter)
-  }
-
-  grown
-}
-
+// Each treatment has a gap and a minimum, and the other layer's should have no effect.
 test "joining agrees with the slow model" (
   runs: List<(Letter, Length)>,
   gravel: (Length, Length),
   heavy: (Length, Length),
   light: (Length, Length),
+  recutting: (Length, Length),
+  cleaning: (Length, Length),
 ) {
-  road = runs.map(((letter, count)) => "{Char(letters[Int(letter)])}".repeat(count)).join("")
-  var clauses = List<Clause>()
-  var expected: List<u8> = road.bytes
-  for (treatment, letter, (gap, length)) in [
-    (Treatment.new_gravel, u8('g'), gravel),
-    (Treatment.heavy_grading, u8('h'), heavy),
-    (Treatment.light_grading, u8('l'), light),
-  ] {
-    clauses += [bridge(treatment, gap), minimum(treatment, length)]
-    expected = bridge_slowly(expected, letter, gap)
-    expected = lengthen_slowly(expected, letter, length)
-    expected = bridge_slowly(expected, letter, gap)
-  }
+  joins = [
+    (Treatment.new_gravel, gravel),
+    (Treatment.heavy_grading, heavy),
+    (Treatment.light_grading, light),
+    (Treatment.ditch_recutting, recutting),
+    (Treatment.ditch_cleaning, cleaning),
+  ]
 
-  expect joined(road, clauses) == expected.utf8()
+  clauses = joins.flat_map(((work, (gap, length))) => [bridge(work, gap), minimum(work, length)])
+  for layer in Layer.all {
+    letters = letters_of(layer)
+    road = runs.map(((letter, count)) => "{Char(letters[letter])}".repeat(count)).join("")
+    var expected = road.lower_ascii().replace("!", "?").into_bytes()
+    for (work, (gap, length)) in joins {
+      if not heaviest_first(layer).has(work) { continue }
+      expected = bridge_slowly(expected, letter_for(work), gap)
+      expected = lengthen_slowly(expected, letter_for(work), length)
+      expected = bridge_slowly(expected, letter_for(work), gap)
+    }
+
+    // Joining doesn't change how much of the road was surveyed.
+    for meter, letter in road.bytes {
+      if letter == '!' { expected[meter] = letter }
+      if letter is 'A'..='Z' { expected[meter] -= 'a' - 'A' }
+    }
+
+    expect joined(road, clauses, layer) == expected.utf8()
+  }
 }

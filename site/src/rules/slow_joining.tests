@@ -1,0 +1,56 @@
+// A slow model of joining, which works on one meter at a time. It draws a layer with a letter for
+// each meter: l, h and g for light grading, heavy grading and new gravel, c and r for cleaning and
+// recutting, a dot for sound road, and a question mark for unknown road.
+import ./treatment { Layer, Treatment }
+
+pub table letter_for(treatment: Treatment) -> u8 {
+  :light_grading => 'l'
+  :heavy_grading => 'h'
+  :new_gravel => 'g'
+  :ditch_cleaning => 'c'
+  :ditch_recutting => 'r'
+}
+
+pub table heaviest_first(layer: Layer) -> List<Treatment> {
+  :surface => [:new_gravel, :heavy_grading, :light_grading]
+  :drainage => [:ditch_recutting, :ditch_cleaning]
+}
+
+pub fn rank(letter: u8) -> Int {
+  ".lhg?".find(letter) else ".cr".find(letter) else panic("that's not one of the letters")
+}
+
+pub fn bridge_slowly(road: [u8], letter: u8, longest: Int) -> List<u8> {
+  List.filled_by(road.size, meter => {
+    var left = meter, right = meter
+    while left >= 0 and rank(road[left]) < rank(letter) { left -= 1 }
+    while right < road.size and rank(road[right]) < rank(letter) { right += 1 }
+    if left == meter or left < 0 or right == road.size { return road[meter] }
+
+    ends = [road[left], road[right]]
+    if ends.has(letter) and not ends.has('?') and right - left - 1 <= longest {
+      letter
+    } else {
+      road[meter]
+    }
+  })
+}
+
+pub fn lengthen_slowly(road: [u8], letter: u8, length: Int) -> List<u8> {
+  var grown: List<u8> = road
+  for start in 0..road.size {
+    if road[start] != letter or (start > 0 and road[start - 1] == letter) { continue }
+    var from = start, to = start
+    while to < road.size and road[to] == letter { to += 1 }
+
+    // The two ends take turns, and one that's blocked misses its turn.
+    for _ in 0..length {
+      if to - from < length and to < road.size and rank(road[to]) <= rank(letter) { to += 1 }
+      if to - from < length and from > 0 and rank(road[from - 1]) <= rank(letter) { from -= 1 }
+    }
+
+    grown[from..to].fill(letter)
+  }
+
+  grown
+}
