@@ -4,15 +4,15 @@
 import ./treatment { Layer, Treatment }
 
 pub table letter_for(treatment: Treatment) -> u8 {
-  :light_grading => 'l'
-  :heavy_grading => 'h'
-  :new_gravel => 'g'
-  :ditch_cleaning => 'c'
+  :light_grading   => 'l'
+  :heavy_grading   => 'h'
+  :new_gravel      => 'g'
+  :ditch_cleaning  => 'c'
   :ditch_recutting => 'r'
 }
 
 pub table heaviest_first(layer: Layer) -> List<Treatment> {
-  :surface => [:new_gravel, :heavy_grading, :light_grading]
+  :surface  => [:new_gravel, :heavy_grading, :light_grading]
   :drainage => [:ditch_recutting, :ditch_cleaning]
 }
 

@@ -1,4 +1,6 @@
 import ./fixtures { bridge, choose, minimum, reading }
+import ./random_road { random_project }
+import ./slow_plan { list_slowly, unknown_slowly }
 
 fn items() -> List<Item> {
   readings = [
@@ -36,4 +38,36 @@ test "only new gravel has a quantity, and the total adds up the list" {
   expect items().map(it => it.gravel?.cubic_meters) == [none, some(108), some(113)]
   expect total_gravel(items()) == Order { cubic_meters: 221, loads: 16 + 17 }
   expect total_length(items()) == 470
+}
+
+test "the list and the unknown stretches agree with the slow model" (
+  seed: u64,
+  gravelling: Gravelling,
+) {
+  project = random_project(seed, gravelling)
+  plan = Plan(project.readings, project.road.length, project.clauses)
+  expect list(plan, project.clauses, gravelling) == list_slowly(project)
+  for layer in Layer.all { expect plan.unknown(layer) == unknown_slowly(project, layer) }
+}
+
+test "the generated roads have every kind of job and note" {
+  jobs = List
+    .filled_by(100, seed => list_slowly(random_project(u64(seed), Gravelling {})))
+    .flat_map(it => it)
+  for treatment in Treatment.all {
+    theirs = jobs.filter(it => it.treatment == treatment)
+    expect theirs.any(it => it.bridged > 0) and theirs.any(it => it.lengthened > 0)
+    expect theirs.any(it => it.partly_surveyed > 0) and theirs.any(it => it.is_short)
+  }
+}
+
+test "a job is left short only between unknown road, heavier work or the road's ends" (seed: u64) {
+  project = random_project(seed, Gravelling {})
+  plan = Plan(project.readings, project.road.length, project.clauses)
+  for job in list(plan, project.clauses, Gravelling {}).filter(it => it.is_short) {
+    for beside in [job.span.from - 1, job.span.to] {
+      spot = plan.spots(job.treatment.layer).at(beside) else continue
+      expect spot.verdict.is_unknown() or (spot.work?.weight else 0) > job.treatment.weight
+    }
+  }
 }
