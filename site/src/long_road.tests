@@ -1,9 +1,10 @@
-import test_tabs { css }
+import csv
+import test_tabs { css, role }
 import ./rules/example { example_project }
 import ./rules/fixtures { reading }
 import ./rules/project { Project, Road }
 import ./rules/survey { Reading }
-import ./test_road { open_project, totals }
+import ./test_road { open_project, table_rows, test_project, totals }
 
 with test_tabs
 
@@ -38,4 +39,53 @@ test "one unsurveyed meter in a long sound road still shows" {
   unknown = css(".jobs.drainage [data-tone=unknown]")
   expect tab.bounding_box(unknown).width >= 2.0
   expect tab.is_visible(css(".unknown-note", text: "Drainage unknown: 30+000 to 30+001"))
+}
+
+const many = 150
+
+// Every 100 m has 20 m of thin gravel and 10 m whose gravel wasn't measured.
+fn road_of_many_jobs() -> Project {
+  length = many * 100
+  var readings: List<Reading> = [reading(:ruts, 0, length, 0), reading(:ditches, 0, length, 0)]
+  for from in 0..length by 100 {
+    readings += [reading(:gravel, from, from + 20, 10), reading(:gravel, from + 20, from + 90, 100)]
+  }
+
+  Project { ..test_project(), road: Road { name: "Busy road", length }, readings }
+}
+
+// The place that's `meters` into the road's `step`th 100 m.
+fn place(step: Int, meters: Int) -> Text { "{step / 10}+{step % 10}{meters.zero_pad(2)}" }
+
+test "a list too long to draw at once is whole on paper, with its unknown stretches" {
+  set_time_limit(120s)
+
+  tab = open_project(road_of_many_jobs())
+  expect 0 < table_rows(tab, ".work-list").size < many
+  tab.click(role(:tab, "Readings"))
+  tab.click("Project")
+  tab.click("Print the plan")
+  tab.set_printing(true)
+
+  // Each job is 20 m × 0.14 m × 5.5 m × 1.25 = 19.25 m³.
+  expect table_rows(tab, ".work-list")
+    == List.filled_by(many, i => "S{i + 1}|New gravel|{place(i, 0)}|{place(i, 20)}|20 m|20 m³|3|")
+
+  unknown = List.filled_by(many, i => "{place(i, 90)} to {place(i + 1, 0)}")
+  expect tab.texts(css(".unknown-note")) == ["Surface unknown: {unknown.join(", ")}"]
+
+  // Paper can't scroll, so the rows have to lie within each box that could cut them off.
+  rows = tab.bounding_box(css(".work-list tbody"))
+  for box in tab.bounding_boxes(css(":has(.work-list), .work-list")) {
+    expect rows.y + rows.height <= box.y + box.height
+  }
+}
+
+test "a list too long to draw at once is whole in its download" {
+  tab = open_project(road_of_many_jobs())
+  tab.click("Download the work list")
+  rows = csv.rows(tab.downloads()[0].text(), ',')[1..]
+  expect rows.map(row => row[..4].join("|"))
+    == List.filled_by(many, i => "S{i + 1}|New gravel|{i * 100}|{i * 100 + 20}")
+      + List.filled_by(many, i => "|Surface unknown|{i * 100 + 90}|{i * 100 + 100}")
 }
