@@ -14,6 +14,9 @@
 
 [data-tone="unknown"] { --tone: var(--hatch), var(--card); --on-tone: var(--foreground) }
 
+/* A high-contrast theme would wipe out colors and hatching, and unknown road would look sound. */
+.block, .swatch { forced-color-adjust: none }
+
 .swatch {
   display: inline-block;
   flex: none;

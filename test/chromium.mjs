@@ -1,0 +1,97 @@
+// Opens the built site in Chromium, for the scripts that need what a page test can't see.
+import { spawn } from "node:child_process";
+import { once } from "node:events";
+import { mkdtemp, readFile, rm } from "node:fs/promises";
+import { createServer } from "node:http";
+import { tmpdir } from "node:os";
+import { extname, join } from "node:path";
+
+const contentTypes = { ".html": "text/html", ".js": "text/javascript", ".css": "text/css" };
+const timeLimit = 240_000;
+
+// Calls `check` with a tab. The server and the browser stop when it ends, or at the time limit.
+export async function withTab(check) {
+  const server = await serve(process.env.SITE);
+  const profile = await mkdtemp(join(tmpdir(), "gravel-road-"));
+  const flags = ["--headless", "--remote-debugging-pipe", `--user-data-dir=${profile}`];
+  if (process.env.STET_NO_BROWSER_SANDBOX === "1") flags.push("--no-sandbox");
+  const browser = spawn(process.env.CHROME_PATH ?? "chromium", flags, {
+    stdio: ["ignore", "ignore", "ignore", "pipe", "pipe"],
+    timeout: timeLimit,
+  });
+  const closed = once(browser, "close");
+  const send = connect(browser, closed);
+
+  try {
+    const { targetId } = await send("Target.createTarget", { url: "about:blank" });
+    const { sessionId } = await send("Target.attachToTarget", { targetId, flatten: true });
+    const address = `http://127.0.0.1:${server.address().port}/`;
+    await check(new Tab(address, (method, params) => send(method, params, sessionId)));
+  } finally {
+    browser.kill();
+    server.close();
+    await closed;
+    await rm(profile, { recursive: true, maxRetries: 5 });
+  }
+}
+
+async function serve(folder) {
+  const server = createServer(async (request, response) => {
+    const path = request.url === "/" ? "index.html" : request.url;
+    const body = await readFile(join(folder, path)).catch(() => null);
+    response.writeHead(body ? 200 : 404, { "content-type": contentTypes[extname(path)] ?? "" });
+    response.end(body);
+  });
+
+  await once(server.listen(0, "127.0.0.1"), "listening");
+  return server;
+}
+
+// Chromium's DevTools protocol is JSON on descriptors 3 and 4, with a zero after each message.
+function connect(browser, closed) {
+  const waiting = new Map();
+  let lastId = 0;
+  let unread = "";
+  browser.stdio[4].setEncoding("utf8").on("data", (text) => {
+    const messages = (unread + text).split("\0");
+    unread = messages.pop();
+    for (const message of messages.map((it) => JSON.parse(it))) waiting.get(message.id)?.(message);
+  });
+
+  return async (method, params, sessionId) => {
+    const reply = new Promise((resolve) => waiting.set(++lastId, resolve));
+    browser.stdio[3].write(`${JSON.stringify({ id: lastId, method, params, sessionId })}\0`);
+    const { result, error } = await Promise.race([reply, closed]);
+    if (!result) throw new Error(`${method}: ${error?.message ?? "Chromium has stopped"}`);
+    return result;
+  };
+}
+
+class Tab {
+  constructor(address, send) {
+    Object.assign(this, { address, send });
+  }
+
+  // Opens the page on a project, as if this browser had saved it.
+  async open(project) {
+    const source = `localStorage["gravel-road"] = ${JSON.stringify(JSON.stringify(project))}`;
+    await this.send("Page.enable");
+    await this.send("Page.addScriptToEvaluateOnNewDocument", { source });
+    await this.send("Page.navigate", { url: this.address });
+    const heading = () => this.run(() => document.querySelector("h1")?.textContent);
+    while (!(await heading())) await new Promise((resolve) => setTimeout(resolve, 50));
+    if ((await heading()) !== project.road.name) throw new Error("The page didn't read the road.");
+  }
+
+  // Runs a function in the page, so it can use its arguments but nothing else from here.
+  async run(code, ...args) {
+    const { result, exceptionDetails } = await this.send("Runtime.evaluate", {
+      expression: `(${code})(...${JSON.stringify(args)})`,
+      awaitPromise: true,
+      returnByValue: true,
+    });
+
+    if (exceptionDetails) throw new Error(result.description);
+    return result.value;
+  }
+}
