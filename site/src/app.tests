@@ -1,6 +1,11 @@
 import test_tabs { css, open_tab }
+import ./rules/chainage { write, write_length }
+import ./rules/gravel { Gravelling }
 import ./rules/project { Project }
-import ./test_road { drawn, open_project, open_test_road, style, test_project, totals }
+import ./rules/random_road { random_project }
+import ./rules/slow_plan { list_slowly, unknown_slowly }
+import ./rules/treatment { Layer }
+import ./test_road { drawn, open_project, open_test_road, style, table_rows, test_project, totals }
 
 with test_tabs
 
@@ -71,6 +76,39 @@ test "a road with no readings is unknown from end to end" {
   }
 
   expect totals(tab) == ["0 m", "0 m", "0 m³", "0 m", "1,000 m"]
+}
+
+// The last of these roads has jobs of just one meter.
+test "the page shows all that the slow model plans" {
+  set_time_limit(120s)
+
+  project = random_project(each(u64(1), 2, 3, 6), Gravelling {})
+  jobs = list_slowly(project)
+  tab = open_project(project)
+
+  // The window is tall enough for every row to be drawn.
+  tab.resize(1280, 4000)
+  expect table_rows(tab, ".work-list").map(row => row.split('|').list()[..5].join("|")) == jobs.map(
+    it => [
+      it.name,
+      it.treatment.label,
+      write(it.span.from),
+      write(it.span.to),
+      write_length(it.span.length()),
+    ].join("|")
+  )
+  expect totals(tab)[2] == "{jobs.sum(it => it.gravel?.cubic_meters else 0)} m³"
+
+  for layer in Layer.all {
+    unknown = unknown_slowly(project, layer)
+    lane = ".jobs.{layer.name}"
+    expect tab.count(css("{lane} b")) == jobs.count(it => it.treatment.layer == layer)
+    expect tab.count(css("{lane} [data-tone=unknown]")) == unknown.size
+    expect tab.has_text(
+      css(".lists"),
+      "{layer.label} unknown: {unknown.map(chainage.write_span).join(", ")}",
+    ) == not unknown.is_empty()
+  }
 }
 
 test "clicking and typing at random never breaks the page" {
