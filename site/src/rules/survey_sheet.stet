@@ -28,6 +28,11 @@ fn read_rows(text: Str, separator: csv.Separator, road_length: Meter, today: tim
   var readings = List<Reading>(), mistakes = List<Text>()
   while sheet.next() {
     if sheet.row.all(cell => cell.is_blank()) { continue }
+    if sheet.row.any(cell => hides_a_row(cell, separator, sheet.names.size)) {
+      mistakes.push("Row {sheet.row_number}: Take out the \" mark, which hides the row below.")
+      continue
+    }
+
     reading = read_entry(sheet).read(road_length, today) catch mistake {
       mistakes.push("Row {sheet.row_number}: {mistake.text}")
       continue
@@ -37,6 +42,14 @@ fn read_rows(text: Str, separator: csv.Separator, road_length: Meter, today: tim
   }
 
   if mistakes.is_empty() { :readings(readings) } else { :mistakes(mistakes) }
+}
+
+// Ditto marks on two rows are read as the quotes around one cell, with a whole reading inside it.
+fn hides_a_row(cell: Str, separator: csv.Separator, columns: Int) -> Bool {
+  parts = cell.lines().flat_map(line => line.split(separator).list())
+  cell.has('\n')
+    and parts.size >= columns
+    and parts.any(part => measure_named(part.trim().lower_ascii()) is not none)
 }
 
 fn read_entry(sheet: csv.Reader) -> Entry fails Mistake {

@@ -43,6 +43,34 @@ test "a sheet with no headings, or a broken row, is refused" {
   expect read_lines(["measure,from,to,reading,date", "gravel,0,100"]) is :mistakes([_])
 }
 
+test "ditto marks can't hide a reading, whichever column they're in" {
+  column = each(0..=5)
+  separator = each(",", "\t")
+  lines = [
+    ("measure,from,to,reading,date", "remarks"),
+    ("ruts,0,100,10,2026-11-01", "after rain"),
+    ("ruts,100,200,10,2026-11-01", `"`),
+    ("ruts,200,300,90,2026-11-01", `"`),
+  ].map(((line, remark)) => {
+    cells = line.split(',').list()
+    (cells[..column] + [remark] + cells[column..]).join(separator)
+  })
+
+  expect read_lines(lines) == :mistakes([`Row 3: Take out the " mark, which hides the row below.`])
+}
+
+test "a remark may still run over several lines" {
+  outcome = read_lines([
+    "measure,from,to,reading,date,remarks",
+    `ruts,0,100,10,2026-11-01,"seen by Ann, Bo, Cy, Di, Ed and Flo,`,
+    `who found more ruts"`,
+    `ruts,100,200,90,2026-11-01,"worst for`,
+    `ruts"`,
+  ])
+
+  expect outcome == :readings([reading(:ruts, 0, 100, 10), reading(:ruts, 100, 200, 90)])
+}
+
 test "no text makes it panic" (text: Text) {
   _ = read_lines(["measure,from,to,reading,date", text])
 }
