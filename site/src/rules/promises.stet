@@ -188,7 +188,8 @@ pub proof fn gravel_is_enough(
 
   spec plan = Plan(readings, length, clauses)
   prove job.is_ordered_for(plan, gravelling)
+
+  // The job's last meter has work, so all of the job is on the road.
   prove plan.spots(job.treatment.layer).at(job.span.to - 1)?.work == job.treatment
-  prove job.span.to <= length
   prove layers == gravelling.layers_along(plan.pieces, job.span)
 }

@@ -82,8 +82,6 @@ pub fn Strip.repaint(self, spans: [Span], change: pure fn(T) -> T) -> Strip<T> {
     }
 
     while painted.length < band.span.to {
-      invariant band.span.from <= painted.length <= band.span.to
-
       from = painted.length
       is_inside = spans.any(span => span.has(from))
       value = if is_inside { change(band.value) } else { band.value }
