@@ -6,10 +6,10 @@ gravel quantities. It has no server, and keeps one road at a time in the browser
 
 It's written in Stet, whose pages are experimental. It has been tried only in Chromium.
 
-    stet run --watch    # serves it at http://127.0.0.1:8080, and needs Node 22.15 or later
-    stet test           # runs the tests, of which the page's need Chromium
-    stet prove          # proves the claims
-    stet release        # writes the site to site/dist
+    stet run --watch     # serves it at http://127.0.0.1:8080, and needs Node 22.15 or later
+    stet test --scripts  # runs the tests, of which the page's and those in test/ need Chromium
+    stet prove           # proves the claims
+    stet release         # writes the site to site/dist
 
 ## Using it
 
@@ -27,7 +27,8 @@ It opens on an example, whose road, readings and limits are made up and aren't a
 
 - **Which of two overlapping readings counts?** The later one, even if it's better. On the same day,
   the worse one. Readings don't expire, and a date in the future is refused. A spreadsheet's
-  `03/04/2026` is read day first.
+  `03/04/2026` is read day first. A sheet with any mistake adds nothing, and that includes ditto
+  marks (`"`) that would hide a row.
 - **Which of two clauses wins?** The heavier treatment, so their order doesn't matter. The surface
   goes light grading, heavy grading, new gravel. Drainage is planned apart, and goes cleaning,
   recutting. Of two bridging or minimum clauses for one treatment, the longer counts.
@@ -45,27 +46,44 @@ It opens on an example, whose road, readings and limits are made up and aren't a
 
 ## What's proved
 
-These hold for every road, survey and set of clauses. The first four go from the readings to the
-planner's answer, in [promises.stet](site/src/rules/promises.stet).
+These hold for every road, survey and set of clauses. The ones in bold go from the readings to the
+work list and the unknown stretches, in [promises.stet](site/src/rules/promises.stet). What their
+words mean, such as "heavier", "under" and "sound", is written out apart from the planner, in
+[terms.stet](site/src/rules/terms.stet).
 
-- **No meter is in two surface jobs.**
-- **Joining never downgrades.** Wherever a clause asks for a treatment, a job gives that meter the
-  same or a heavier one. How a clause compares a reading with its limit is only tested.
-- **Unsurveyed road is unknown.** A meter with no readings is unknown and in no job, and one that
-  lacks any of a layer's readings is never sound on that layer.
+- **No meter is in two surface jobs,** or in two drainage jobs.
+- **Joining never downgrades.** Wherever a clause asks for a treatment, the work list gives that
+  meter the same or a heavier one.
+- **Unsurveyed road is unknown.** A meter with no readings is in no job, and is in an unknown stretch
+  of each layer. One that lacks any of a layer's readings is never sound on that layer.
+- **What the list leaves out is sound.** On each layer, every meter is in a job, in an unknown
+  stretch or sound. The unknown stretches have no sound road, and none where a clause asks for work.
+- **No treatment comes unasked.** A meter's treatment is one that a clause asks for there, or one
+  that has a bridging or minimum clause. How far joining reaches is only tested.
+- **A job's gravel is enough.** Its order tops up every meter as described above. It's never short,
+  or a whole cubic meter or load too large. The total adds up the jobs' orders.
 - A reading gives way only to a later one, or to one of the same day that's at least as bad.
 - Taking the missing readings can't show that a piece which was judged sound needed work.
-- Planning the road never panics.
-- A layer of new gravel reaches the full depth. Rounding never makes an order short, or a whole
-  cubic meter or load too large. Adding up a job's pieces is only tested.
+- Planning the road and listing its jobs always end, and never panic.
+
+The proofs start at readings that have been entered, and stop at the lists that the page is given.
+They don't cover how the page calls the planner, or anything that it draws, prints or downloads.
 
 ## What's only tested
 
 - That gaps are bridged and jobs lengthened as described above, and no more. That's compared with a
-  slow model, meter by meter, on generated roads.
-- All that the page shows: the diagram, the totals, the work list and its download, and the
-  explanations. Page tests read them back against a road that was planned by hand.
+  slow model, meter by meter, on generated roads of both layers, with partly surveyed stretches.
+- A job's name and notes, and the rows of the download. They're compared with a slow model of the
+  whole plan, on generated surveys.
+- All that the page shows: the diagram, the totals, the lists and the explanations. Page tests read
+  them back against roads that were planned by hand, and the work list against the model too.
+- That unknown road is hatched and never green, even one meter of it on a 60 km road.
+  [test/paint.mjs](test/paint.mjs) reads the pixels in light, dark, high-contrast and print styles.
+- That a list of 150 jobs is whole on paper, though the screen draws only the rows in view.
+  [test/paper.mjs](test/paper.mjs) prints it to a PDF. Stet prints up to 10,000 rows of a list.
 - Forms, imports, files, Undo, saving, two tabs at once, touch, and the phone and print layouts.
+
+The limits on a saved or opened road, such as a depth of at most 500 mm, are checked as it's read.
 
 The longest road tried has 60 km and 1,800 readings, where a change took about a fifth of a second.
 Planning time grows with the square of the number of readings.
@@ -73,7 +91,8 @@ Planning time grows with the square of the number of readings.
 ## The code
 
 In site/src, rules/ has the planner and the readers, with no vars or views. Start at plan.stet.
-state/ has what the page remembers, and diagram/, panels/ and forms/ have the views.
+state/ has what the page remembers, and diagram/, panels/ and forms/ have the views. The
+scripts in test/ are in JavaScript, since Stet's page tests can't read an element's pixels or print a PDF.
 
 The page uses Stet's look, data tables, dialogs, tabs, menus, toasts, tooltips, shortcuts, range
 slider, uploads, icons and undo. It leaves these parts:
