@@ -77,7 +77,7 @@ They don't cover how the page calls the planner, or anything that it draws, prin
   whole plan, on generated surveys.
 - All that the page shows: the diagram, the totals, the lists and the explanations. Page tests read
   them back against roads that were planned by hand, and the work list against the model too.
-- That unknown road is hatched and never green, even one meter of it on a 60 km road.
+- That unknown road is hatched and never green, and that one meter of it shows on a 60 km road.
   [test/paint.mjs](test/paint.mjs) reads the pixels in light, dark, high-contrast and print styles.
 - That a list of 150 jobs is whole on paper, though the screen draws only the rows in view.
   [test/paper.mjs](test/paper.mjs) prints it to a PDF. Stet prints up to 10,000 rows of a list.
