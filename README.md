@@ -92,7 +92,8 @@ Planning time grows with the square of the number of readings.
 
 In site/src, rules/ has the planner and the readers, with no vars or views. Start at plan.stet.
 state/ has what the page remembers, and diagram/, panels/ and forms/ have the views. The
-scripts in test/ are in JavaScript, since Stet's page tests can't read an element's pixels or print a PDF.
+scripts in test/ are in JavaScript, since Stet's page tests can't read an element's pixels or print
+a PDF.
 
 The page uses Stet's look, data tables, dialogs, tabs, menus, toasts, tooltips, shortcuts, range
 slider, uploads, icons and undo. It leaves these parts:
