@@ -59,6 +59,34 @@ test "ditto marks can't hide a reading, whichever column they're in" {
   expect read_lines(lines) == :mistakes([`Row 3: Take out the " mark, which hides the row below.`])
 }
 
+test "ditto marks can't hide a row that lacks its measure" {
+  measure = each("", "rutts", `""`)
+  expect read_lines([
+    "measure,from,to,reading,date,remarks",
+    `ruts,0,100,10,2026-11-01,"`,
+    "{measure},100,200,90,2026-11-01,\"",
+  ]) == :mistakes([`Row 2: Take out the " mark, which hides the row below.`])
+}
+
+test "a mark among the headings can't hide the first reading" {
+  expect read_lines([
+    `measure,from,to,reading,date,"remarks`,
+    `ruts,0,100,90,2026-11-01,6"`,
+    "ruts,100,200,10,2026-11-01,",
+  ]) == :mistakes([`Row 1: Take out the " mark, which hides the row below.`])
+}
+
+test "ditto marks can't hide a reading in a file from an old Mac" {
+  lines = [
+    "measure,from,to,reading,date,remarks",
+    `ruts,0,100,10,2026-11-01,"`,
+    `ruts,100,200,90,2026-11-01,"`,
+  ]
+
+  expect read_lines([lines.join("\r")])
+    == :mistakes([`Row 2: Take out the " mark, which hides the row below.`])
+}
+
 test "a remark may still run over several lines" {
   outcome = read_lines([
     "measure,from,to,reading,date,remarks",
