@@ -99,6 +99,45 @@ test "a remark may still run over several lines" {
   expect outcome == :readings([reading(:ruts, 0, 100, 10), reading(:ruts, 100, 200, 90)])
 }
 
+table Remark | cell: Str {
+  plain      | "after rain"
+  ditto      | `"`
+  unclosed   | `"deep`
+  inches     | `6"`
+}
+
+table Spelling | cell: Str {
+  right        | "ruts"
+  wrong        | "rutts"
+  blank        | ""
+}
+
+type Column = Int where 0 <= it <= 5
+type Rows = List<(Spelling, Remark)> where it.size <= 3
+
+test "a sheet gives a reading for each of its rows, or is refused" (
+  heading: Remark,
+  rows: Rows,
+  column: Column,
+) {
+  separator = each(",", "\t", ";")
+  ending = each("\n", "\r\n", "\r")
+  var lines: List<(Text, Remark)> = [("measure,from,to,reading,date", heading)]
+  for i, (spelling, remark) in rows {
+    lines.push(("{spelling.cell},{i},{i + 1},90,2026-11-01", remark))
+  }
+
+  written = lines.map(((line, remark)) => {
+    cells = line.split(',').list()
+    (cells[..column] + [remark.cell] + cells[column..]).join(separator)
+  })
+
+  match read_lines([written.join(ending)]) {
+    :readings(found) => expect found == List.filled_by(rows.size, i => reading(:ruts, i, i + 1, 90))
+    :mistakes(_) => expect heading != :plain or rows.any(row => row != (:right, :plain))
+  }
+}
+
 test "no text makes it panic" (text: Text) {
   _ = read_lines(["measure,from,to,reading,date", text])
 }
