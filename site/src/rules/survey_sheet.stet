@@ -1,6 +1,7 @@
 // Readings in a spreadsheet, with one on each row.
 import csv
 import time
+import ./chainage
 import ./entry { Entry, Mistake }
 import ./span { Meter }
 import ./survey { Measure, Reading }
@@ -20,6 +21,7 @@ pub fn read(text: Str, road_length: Meter, today: time.Date) -> Outcome {
 
 fn read_rows(text: Str, separator: csv.Separator, road_length: Meter, today: time.Date) -> Outcome {
   var sheet = csv.named_reader(text, separator)
+  if hides_a_row(sheet.names, separator) { return :mistakes([hidden_row_mistake(sheet)]) }
   sheet.rename_columns(name => name.trim().lower_ascii())
   if not headings.all(heading => sheet.names.has(heading)) {
     return :mistakes(["The first row has to name the columns: {headings.join(", ")}."])
@@ -28,8 +30,8 @@ fn read_rows(text: Str, separator: csv.Separator, road_length: Meter, today: tim
   var readings = List<Reading>(), mistakes = List<Text>()
   while sheet.next() {
     if sheet.row.all(cell => cell.is_blank()) { continue }
-    if sheet.row.any(cell => hides_a_row(cell, separator, sheet.names.size)) {
-      mistakes.push("Row {sheet.row_number}: Take out the \" mark, which hides the row below.")
+    if hides_a_row(sheet.row, separator) {
+      mistakes.push(hidden_row_mistake(sheet))
       continue
     }
 
@@ -44,12 +46,22 @@ fn read_rows(text: Str, separator: csv.Separator, road_length: Meter, today: tim
   if mistakes.is_empty() { :readings(readings) } else { :mistakes(mistakes) }
 }
 
-// Ditto marks on two rows are read as the quotes around one cell, with a whole reading inside it.
-fn hides_a_row(cell: Str, separator: csv.Separator, columns: Int) -> Bool {
-  parts = cell.lines().flat_map(line => line.split(separator).list())
-  cell.has('\n')
-    and parts.size >= columns
-    and parts.any(part => measure_named(part.trim().lower_ascii()) is not none)
+// Ditto marks on two rows are read as the quotes around one cell, with a whole row inside it. A
+// remark may run over several lines too, but has no measure or distance between its separators.
+fn hides_a_row(row: [Text], separator: csv.Separator) -> Bool {
+  row.any(cell => {
+    lines = cell.replace("\r", "\n").split('\n').list()
+    parts = lines.flat_map(line => line.split(separator).list())
+    lines.size > 1 and parts.size >= row.size and parts.any(is_measure_or_distance)
+  })
+}
+
+fn is_measure_or_distance(text: Str) -> Bool {
+  measure_named(text.trim().lower_ascii()) is not none or chainage.read(text) is not none
+}
+
+fn hidden_row_mistake(sheet: csv.Reader) -> Text {
+  "Row {sheet.row_number}: Take out the \" mark, which hides the row below."
 }
 
 fn read_entry(sheet: csv.Reader) -> Entry fails Mistake {
