@@ -44,6 +44,21 @@ test "a mistake is explained, and what was typed stays" {
   expect tab.value("From") == "" and tab.count(css("dialog .alert")) == 0
 }
 
+// The date field stops Save by itself, but not the button beside it.
+test "a year that's typed as two digits is refused" {
+  tab = open_readings()
+  tab.click("Add a reading")
+  fill(tab, "0+000", "0+100", "20")
+
+  // This is what the browser's date field makes of 9 December 26.
+  tab.type("Surveyed on", "0026-12-09")
+  tab.click("Save and add the next")
+  expect tab.texts(css("dialog .alert")) == ["Write the year of the survey in full, as in 2026."]
+  tab.type("Surveyed on", "2026-12-09")
+  tab.click("Save")
+  expect drawn(tab, ".jobs.surface").first() == "new_gravel 0-400"
+}
+
 test "the next reading starts where the last one ended" {
   tab = open_readings()
   tab.click("Add a reading")
