@@ -26,8 +26,10 @@ pub fn Entry.of(reading: Reading) -> Entry {
 }
 
 pub fn Entry.read(self, road_length: Meter, today: time.Date) -> Reading fails Mistake {
-  // A reading with a mistyped year would overrule every survey until that year came.
-  claim if succeeds { result.date <= today and result.span.to <= road_length }
+  // A reading with a mistyped year would overrule every survey until that year came, or else give
+  // way to the surveys that it's meant to replace.
+  claim if succeeds { result.date <= today and result.date.year >= 1900 }
+  claim if succeeds { result.span.to <= road_length }
 
   (from, to) = (read_place(@from, "start"), read_place(@to, "end"))
   if to <= from {
