@@ -42,6 +42,12 @@ test "a file that isn't a road, or has a reading off its end, changes nothing" {
   expect tab.is_disabled("Undo")
 }
 
+test "a road that was saved with a short year still opens" {
+  tab = open_tab("/")
+  open_file(tab, json.encode(test_project()).replace("2026-11-09", "0026-11-09"))
+  expect tab.count(css("dialog")) == 0 and tab.texts(css("h1")) == ["Test road"]
+}
+
 test "the example can be opened again, and that can be undone" {
   tab = open_test_road()
   tab.click("Project")

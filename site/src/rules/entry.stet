@@ -31,6 +31,20 @@ pub fn Entry.read(self, road_length: Meter, today: time.Date) -> Reading fails M
   claim if succeeds { result.date <= today and result.date.year >= 1900 }
   claim if succeeds { result.span.to <= road_length }
 
+  reading = @read_with_any_past_date(road_length, today)
+
+  // A browser's date field takes "26" for the year 26.
+  if reading.date.year < 1900 {
+    fail Mistake { text: "Write the year of the survey in full, as in 2026." }
+  }
+
+  reading
+}
+
+pub fn Entry.read_with_any_past_date(self, road_length: Meter, today: time.Date) -> Reading
+    fails Mistake {
+  claim if succeeds { result.date <= today and result.span.to <= road_length }
+
   (from, to) = (read_place(@from, "start"), read_place(@to, "end"))
   if to <= from {
     fail Mistake { text: "The end has to be further along than the start." }

@@ -34,6 +34,11 @@ test "each mistake is named" {
     expect mistake(Entry { ..good, date }) == "Give the day of the survey."
   }
 
+  for date in ["0026-11-09", "9/11/0202", "1899-12-31"] {
+    expect mistake(Entry { ..good, date }) == "Write the year of the survey in full, as in 2026."
+  }
+
+  expect mistake(Entry { ..good, date: "1900-01-01" }) == ""
   for amount in ["", "101", "-1", "4.5"] {
     expect mistake(Entry { ..good, amount })
       == "Ditch blockage has to be a whole number, from 0 to 100%."

@@ -8,11 +8,12 @@ import ./project { Project }
 pub fn write(saved: Project) -> Text { json.encode(saved) }
 
 // A file may have been edited by hand, so its readings are held to the same rules as typed ones.
+// But a year that's too early is let in, since refusing it would lock up a road that was saved so.
 pub fn read(text: Str, today: time.Date) -> Project fails Mistake {
   opened = json.try_decode<Project>(text)
     else fail Mistake { text: "That isn't a road saved from this page." }
   for reading in opened.readings {
-    _ = Entry.of(reading).read(opened.road.length, today) catch mistake {
+    _ = Entry.of(reading).read_with_any_past_date(opened.road.length, today) catch mistake {
       fail Mistake {
         text: "The reading from {chainage.write_span(reading.span)} is wrong. {mistake.text}",
       }
