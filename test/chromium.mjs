@@ -5,19 +5,35 @@ import { mkdtemp, readFile, rm } from "node:fs/promises";
 import { createServer } from "node:http";
 import { tmpdir } from "node:os";
 import { extname, join } from "node:path";
+import { setTimeout as sleep } from "node:timers/promises";
 
 const contentTypes = { ".html": "text/html", ".js": "text/javascript", ".css": "text/css" };
 const timeLimit = 240_000;
 
-// Calls `check` with a tab. The server and the browser stop when it ends, or at the time limit.
-export async function withTab(check) {
+// Calls each of `visits` with a tab, in a browser that's killed afterward but keeps its storage for
+// the next. The server and the browser stop when they end, or at the time limit.
+export async function withTab(...visits) {
   const server = await serve(process.env.SITE);
   const profile = await mkdtemp(join(tmpdir(), "gravel-road-"));
+  const address = `http://127.0.0.1:${server.address().port}/`;
+
+  try {
+    for (const visit of visits) await runBrowser(profile, address, visit);
+  } finally {
+    server.close();
+    await rm(profile, { recursive: true, maxRetries: 5 });
+  }
+}
+
+async function runBrowser(profile, address, visit) {
   const flags = ["--headless", "--remote-debugging-pipe", `--user-data-dir=${profile}`];
   if (process.env.STET_NO_BROWSER_SANDBOX === "1") flags.push("--no-sandbox");
+
+  // It has a process group of its own, so that its helpers can be killed with it.
   const browser = spawn(process.env.CHROME_PATH ?? "chromium", flags, {
     stdio: ["ignore", "ignore", "ignore", "pipe", "pipe"],
     timeout: timeLimit,
+    detached: true,
   });
   const closed = once(browser, "close");
   const send = connect(browser, closed);
@@ -25,13 +41,13 @@ export async function withTab(check) {
   try {
     const { targetId } = await send("Target.createTarget", { url: "about:blank" });
     const { sessionId } = await send("Target.attachToTarget", { targetId, flatten: true });
-    const address = `http://127.0.0.1:${server.address().port}/`;
-    await check(new Tab(address, (method, params) => send(method, params, sessionId)));
+    await visit(new Tab(address, (method, params) => send(method, params, sessionId)));
   } finally {
-    browser.kill();
-    server.close();
+    if (browser.pid && browser.exitCode === null && browser.signalCode === null) {
+      process.kill(-browser.pid, "SIGKILL");
+    }
+
     await closed;
-    await rm(profile, { recursive: true, maxRetries: 5 });
   }
 }
 
@@ -77,10 +93,15 @@ class Tab {
     const source = `localStorage["gravel-road"] = ${JSON.stringify(JSON.stringify(project))}`;
     await this.send("Page.enable");
     await this.send("Page.addScriptToEvaluateOnNewDocument", { source });
+    if ((await this.load()) !== project.road.name) throw new Error("The page didn't read the road.");
+  }
+
+  // Opens the page on whatever this browser has saved, and returns the road's name.
+  async load() {
     await this.send("Page.navigate", { url: this.address });
     const heading = () => this.run(() => document.querySelector("h1")?.textContent);
-    while (!(await heading())) await new Promise((resolve) => setTimeout(resolve, 50));
-    if ((await heading()) !== project.road.name) throw new Error("The page didn't read the road.");
+    while (!(await heading())) await sleep(50);
+    return heading();
   }
 
   // Runs a function in the page, so it can use its arguments but nothing else from here.

@@ -1,0 +1,33 @@
+#!/usr/bin/env node
+// Kills the browser soon after a change, and looks for the change when it starts again. A page test
+// can close a tab, but not the browser.
+import assert from "node:assert/strict";
+import { setTimeout as sleep } from "node:timers/promises";
+import { withTab } from "./chromium.mjs";
+
+const wide = { width: 1400, height: 900, deviceScaleFactor: 1, mobile: false };
+const countClauses = () => document.querySelectorAll(".clause").length;
+
+async function openBesideClauses(tab) {
+  await tab.send("Emulation.setDeviceMetricsOverride", wide);
+  await tab.load();
+}
+
+async function deleteAClause(tab) {
+  await openBesideClauses(tab);
+  assert.equal(await tab.run(countClauses), 13);
+  await tab.run(() => document.querySelector('[aria-label="Delete clause 1"]').click());
+
+  // Chromium waits at least five seconds before it puts localStorage on disk.
+  await sleep(3000);
+}
+
+async function findItGone(tab) {
+  await openBesideClauses(tab);
+
+  // What a crash took comes back a moment after the page opens.
+  for (let tries = 0; tries < 100 && (await tab.run(countClauses)) !== 12; tries++) await sleep(100);
+  assert.equal(await tab.run(countClauses), 12, "the change was lost");
+}
+
+await withTab(deleteAClause, findItGone);
