@@ -64,7 +64,7 @@ pub fn patchy_project() -> Project {
 
 pub fn open_project(project: Project) -> BrowserTab {
   tab = open_tab("/")
-  tab.store(:local, "gravel-road", json.encode(project))
+  tab.store(:unsent, "gravel-road", json.encode(project))
   tab
 }
 

@@ -61,6 +61,6 @@ test "the example can be opened again, and that can be undone" {
 test "saved work that can't be read isn't passed off as the example" {
   tab = open_test_road()
   expect tab.count(css(".unreadable")) == 0
-  tab.store(:local, "gravel-road", "damaged")
+  tab.store(:unsent, "gravel-road", "damaged")
   expect tab.is_visible(css(".unreadable"))
 }

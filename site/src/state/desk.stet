@@ -14,11 +14,22 @@ var history = undo.History<Project>.new(max_steps: 100)
 var before_typing: Project? = none
 var is_typing = false
 
-// Undo mustn't erase what another tab has saved.
-live store = storage.slot("gravel-road", example_project(), on.outside_change: forget_history())
+// A browser may still have a road in `:local`, which stands in until the next change is saved.
+live local_store = storage.slot("gravel-road", example_project())
+
+// Only `:unsent` outlasts a killed browser. Undo mustn't erase what another tab has saved.
+live store = storage.slot(
+  "gravel-road",
+  @local_store.value,
+  area: :unsent,
+  on.outside_change: forget_history(),
+)
 
 pub live project = @store.value
-pub live is_unreadable = @store.is_unreadable
+
+pub live is_unreadable =
+  @store.is_unreadable or (@store.found is none and @local_store.is_unreadable)
+
 pub live road = @project.road
 pub live readings = @project.readings
 pub live clauses = @project.clauses
