@@ -1,4 +1,4 @@
-import test_tabs { BrowserTab, css }
+import test_tabs { BrowserTab, css, open_tab }
 import ../test_road { drawn, open_test_road, totals }
 
 with test_tabs
@@ -75,4 +75,18 @@ test "a new road keeps the clauses, and asks for readings" {
   expect tab.is_visible("Add a reading")
   tab.click("Undo")
   expect tab.texts(css("h1")) == ["Test road"]
+}
+
+test "a form that was left open doesn't take back the width that another tab gave" {
+  first = open_test_road()
+  second = open_tab("/")
+  first.click("Road and gravel")
+  second.click("Road and gravel")
+  second.type("Width (m)", "7")
+  second.click("Save")
+  expect totals(second)[2] == "279 m³"
+
+  first.type("Name", "Ridge road")
+  first.click("Save")
+  expect totals(second)[2] == "279 m³"
 }
