@@ -1,6 +1,6 @@
 import json
-import test_tabs { BrowserTab, css, open_tab }
-import ../test_road { test_project, totals }
+import test_tabs { BrowserTab, css, open_tab, role }
+import ../test_road { open_test_road, test_project, totals }
 
 with test_tabs
 
@@ -24,4 +24,66 @@ test "a damaged road in the browser's plain storage is warned of until another i
   expect tab.is_visible(css(".unreadable"))
   tab.click("Clause 6 is on")
   expect tab.count(css(".unreadable")) == 0
+}
+
+table Form     | button: Str {
+  this_road    | "Save"
+  new_road     | "Start the road"
+  reading      | "Save"
+  next_reading | "Save and add the next"
+  correction   | "Save"
+  sheet        | "Add the readings"
+}
+
+fn fill_in(tab: BrowserTab, form: Form) {
+  tab.click(role(:tab, "Readings"))
+  match form {
+    :this_road => {
+      tab.click("Road and gravel")
+      tab.type("Name", "Ridge road")
+    }
+    :new_road => {
+      tab.click("Project")
+      tab.click("Start a new road")
+      tab.type("Name", "Ridge road")
+      tab.type("Length", "500")
+    }
+    :reading | :next_reading => {
+      tab.click("Add a reading")
+      for (field, text) in [("From", "0"), ("To", "50"), ("Reading (mm)", "20")] {
+        tab.type(field, text)
+      }
+    }
+    :correction => {
+      tab.click("Correct gravel depth from 0+240 to 0+400")
+      tab.type("Reading (mm)", "60")
+    }
+    :sheet => {
+      tab.click("Import")
+      tab.type(css("textarea"), "measure,from,to,reading,date\nruts,0,50,90,2026-11-01")
+    }
+  }
+}
+
+test "a form warns once before it changes a road that it wasn't filled in for" {
+  set_time_limit(120s)
+
+  form = each(Form.all)
+  tab = open_test_road()
+  fill_in(tab, form)
+  other = open_tab("/")
+  other.click("Project")
+  other.click("Start a new road")
+  other.type("Name", "Valley road")
+  other.type("Length", "2 km")
+  other.click("Start the road")
+  saved = other.stored(:unsent, "gravel-road")
+
+  tab.click(form.button)
+  expect tab.stored(:unsent, "gravel-road") == saved
+  expect tab.has_text(css("dialog .alert"), "Another tab has changed the road")
+
+  // What was typed is still there to be saved.
+  tab.click(form.button)
+  expect tab.stored(:unsent, "gravel-road") != saved
 }
