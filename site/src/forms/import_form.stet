@@ -14,6 +14,7 @@ const most_mistakes_shown = 5
 pub view ImportDialog(on.close) {
   var text = ""
   var mistakes = List<Text>()
+  var changes_seen = desk.outside_changes
 
   action open_file(file: File) {
     restart if running
@@ -29,6 +30,11 @@ pub view ImportDialog(on.close) {
   }
 
   fn submit() {
+    desk.warn_if_stale(edit @changes_seen) catch found {
+      @mistakes = [found.text]
+      return
+    }
+
     match survey_sheet.read(@text, desk.road.length, desk.today()) {
       :mistakes(found) => @mistakes = found
       :readings([]) => @mistakes = ["There are no readings under the headings."]

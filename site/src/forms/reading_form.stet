@@ -34,11 +34,15 @@ view ReadingForm(first: Entry, replaces: Reading?, on.close) {
   var typed = first
   var mistake = ""
   var news = ""
+  var changes_seen = desk.outside_changes
   live title = if replaces is none { "Add a reading" } else { "Correct a reading" }
 
   fn save() -> Bool {
     (@mistake, @news) = ("", "")
-    reading = @typed.read(desk.road.length, desk.today()) catch found {
+    reading = {
+      desk.warn_if_stale(edit @changes_seen)
+      @typed.read(desk.road.length, desk.today())
+    } catch found {
       @mistake = found.text
       return false
     }

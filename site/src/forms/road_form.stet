@@ -10,11 +10,15 @@ pub view RoadDialog(is_new: Bool, on.close) {
   var typed = if is_new { RoadEntry {} } else { RoadEntry.of(desk.road) }
   var gravelling = desk.gravelling
   var mistake = ""
+  var changes_seen = desk.outside_changes
   live title = if is_new { "Start a new road" } else { "Road and gravel" }
 
   fn save() {
     readings = if is_new { [] } else { desk.readings }
-    road = @typed.read(readings) catch found {
+    road = {
+      desk.warn_if_stale(edit @changes_seen)
+      @typed.read(readings)
+    } catch found {
       @mistake = found.text
       return
     }

@@ -3,6 +3,7 @@ import locale
 import storage
 import time
 import extra/undo
+import ../rules/entry { Mistake }
 import ../rules/example { example_project }
 import ../rules/plan { Plan }
 import ../rules/project { Project }
@@ -14,15 +15,17 @@ var history = undo.History<Project>.new(max_steps: 100)
 var before_typing: Project? = none
 var is_typing = false
 
+pub var outside_changes = 0
+
 // A browser may still have a road in `:local`, which stands in until the next change is saved.
 live local_store = storage.slot("gravel-road", example_project())
 
-// Only `:unsent` outlasts a killed browser. Undo mustn't erase what another tab has saved.
+// Only `:unsent` outlasts a killed browser.
 live store = storage.slot(
   "gravel-road",
   @local_store.value,
   area: :unsent,
-  on.outside_change: forget_history(),
+  on.outside_change: hear_outside_change(),
 )
 
 pub live project = @store.value
@@ -65,9 +68,22 @@ pub fn end_typing() {
   if before != @project { @history.record(before) }
 }
 
-fn forget_history() {
+fn hear_outside_change() {
+  @outside_changes += 1
+
+  // Undo mustn't erase what another tab has saved.
   @before_typing = none
   @history.clear()
+}
+
+// A form calls this before it saves, with `outside_changes` as it was when the form opened. It
+// fails only once for each change, so that what was typed can still be saved.
+pub fn warn_if_stale(edit changes_seen: Int) fails Mistake {
+  if changes_seen == @outside_changes { return }
+  changes_seen = @outside_changes
+  fail Mistake {
+    text: "Another tab has changed the road, “{@road.name}”, since this form was opened. Saving could undo that, or put this on the wrong road. To save anyway, press the button again.",
+  }
 }
 
 pub fn replace(replacement: Project) { change(it => it = copy replacement) }
