@@ -46,3 +46,19 @@ test "a sheet with a mistake adds nothing until it's mended" {
   tab.click("Add the readings")
   expect totals(tab)[4] == "100 m"
 }
+
+test "the second of two dropped sheets isn't left out in silence" {
+  tab = open_test_road()
+  open_import(tab)
+  for measure in ["ruts", "gravel"] {
+    tab.add_file(
+      "{measure}.csv",
+      "text/csv",
+      "measure,from,to,reading,date\n{measure},0,100,10,2026-12-01",
+    )
+  }
+
+  tab.drop_files(css(".drop-zone"), ["ruts.csv", "gravel.csv"])
+  expect tab.texts(css("dialog li")) == ["Drop one file at a time."]
+  expect tab.is_disabled("Add the readings")
+}
