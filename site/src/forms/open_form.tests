@@ -1,5 +1,6 @@
 import json
 import test_tabs { BrowserTab, css, open_tab, role }
+import ../rules/survey_sheet
 import ../test_road { open_test_road, test_project, totals }
 
 with test_tabs
@@ -63,4 +64,27 @@ test "saved work that can't be read isn't passed off as the example" {
   expect tab.count(css(".unreadable")) == 0
   tab.store(:unsent, "gravel-road", "damaged")
   expect tab.is_visible(css(".unreadable"))
+}
+
+test "each place that takes a dropped file takes just one, and says so" {
+  set_time_limit(120s)
+
+  is_import = each(false, true)
+  names = List.filled_by(each(1, 2, 3), i => "file {i}")
+  tab = open_tab("/")
+  project = test_project()
+  contents = if is_import { survey_sheet.write(project.readings) } else { json.encode(project) }
+  for name in names { tab.add_file(name, "text/plain", contents) }
+  steps = if is_import {
+    [role(:tab, "Readings"), "Import"]
+  } else {
+    [Text("Project"), "Open a road"]
+  }
+
+  for step in steps { tab.click(step) }
+  tab.drop_files(css(".drop-zone"), names)
+
+  was_read = if is_import { tab.is_enabled("Add the readings") } else { tab.is_enabled("Undo") }
+  expect was_read == (names.size == 1)
+  expect tab.is_visible("Drop one file at a time.") == (names.size > 1)
 }
