@@ -16,9 +16,15 @@ pub view ImportDialog(on.close) {
   var mistakes = List<Text>()
   var changes_seen = desk.outside_changes
 
-  action open_file(file: File) {
+  action open_file(files: List<File>) {
     restart if running
 
+    if files.size > 1 {
+      @mistakes = ["Drop one file at a time."]
+      return
+    }
+
+    file = files.first() else return
     @mistakes = []
     bytes = await Files.read_bytes(file) else {
       @mistakes = ["That file couldn't be opened."]
@@ -48,7 +54,7 @@ pub view ImportDialog(on.close) {
   <dialog.AlertDialog aria-label="Import readings" on.close={on.close()}>
     <form on.submit={submit()}>
       <h2>"Import readings"</h2>
-      <uploads.DropZone on.files={if value.first() is some(file) { open_file(file) }}>
+      <uploads.DropZone on.files={open_file(value)}>
         <label>
           "Paste cells from a spreadsheet, or drop a CSV file here"
           <textarea
@@ -64,11 +70,7 @@ pub view ImportDialog(on.close) {
       </uploads.DropZone>
       if not @mistakes.is_empty() { <Mistakes mistakes={@mistakes}/> }
       <footer>
-        <uploads.FileButton
-          accept=".csv,.tsv,.txt"
-          multiple={false}
-          on.files={if value.first() is some(file) { open_file(file) }}
-        >
+        <uploads.FileButton accept=".csv,.tsv,.txt" multiple={false} on.files={open_file(value)}>
           "Choose a file"
         </uploads.FileButton>
         <button type="button" class="ghost" on.click={on.close()}>"Cancel"</button>

@@ -8,9 +8,15 @@ import ../state/desk
 pub view OpenDialog(on.close) {
   var mistake = ""
 
-  action open_file(file: File) {
+  action open_file(files: List<File>) {
     restart if running
 
+    if files.size > 1 {
+      @mistake = "Drop one file at a time."
+      return
+    }
+
+    file = files.first() else return
     text = await Files.read_text(file) else ""
     opened = project_file.read(text, desk.today()) catch found {
       @mistake = found.text
@@ -26,13 +32,9 @@ pub view OpenDialog(on.close) {
     <p class="muted">
       "This replaces “{desk.road.name}”, with its readings and clauses. Undo brings it back until you leave the page."
     </p>
-    <uploads.DropZone class="empty" on.files={if value.first() is some(file) { open_file(file) }}>
+    <uploads.DropZone class="empty" on.files={open_file(value)}>
       <p>"Drop a saved road here."</p>
-      <uploads.FileButton
-        accept=".json"
-        multiple={false}
-        on.files={if value.first() is some(file) { open_file(file) }}
-      >
+      <uploads.FileButton accept=".json" multiple={false} on.files={open_file(value)}>
         "Choose a file"
       </uploads.FileButton>
     </uploads.DropZone>
