@@ -70,3 +70,11 @@ test "an empty list says why it's empty" {
   expect open_project(Project { ..test_project(), clauses: [] })
     .is_visible("No clause asks for work on the road that has been surveyed.")
 }
+
+test "a road with no jobs can still hand over its unknown stretches" {
+  tab = open_project(Project { ..test_project(), clauses: [] })
+  expect tab.is_enabled("Download the work list")
+  tab.click("Download the work list")
+  expect csv.rows(tab.downloads()[0].text(), ',')[1..].map(row => row[1..4].join("|"))
+    == ["Surface unknown|900|1000", "Drainage unknown|800|1000"]
+}
