@@ -1,6 +1,9 @@
 import csv
 import test_tabs { css }
+import ../rules/clauses { Clause }
+import ../rules/fixtures { reading }
 import ../rules/project { Project }
+import ../rules/survey { Measure, Reading }
 import ../test_road { open_project, open_test_road, patchy_project, table_rows, test_project }
 
 with test_tabs
@@ -77,4 +80,19 @@ test "a road with no jobs can still hand over its unknown stretches" {
   tab.click("Download the work list")
   expect csv.rows(tab.downloads()[0].text(), ',')[1..].map(row => row[1..4].join("|"))
     == ["Surface unknown|900|1000", "Drainage unknown|800|1000"]
+}
+
+test "the download has a row for all that the list shows, with or without jobs or unknown road" {
+  set_time_limit(120s)
+
+  whole = Measure.all.map(measure => reading(measure, 0, 1000, 60))
+  readings = each(List<Reading>(), whole.filter(it => it.measure != :ditches), whole)
+  clauses = each(List<Clause>(), test_project().clauses)
+  tab = open_project(Project { ..test_project(), readings, clauses })
+  expect tab.is_enabled("Download the work list")
+  tab.click("Download the work list")
+
+  // Each layer of these roads is unknown in one stretch at most.
+  shown = tab.count(css(".work-list td b")) + tab.count(css(".unknown-note"))
+  expect csv.rows(tab.downloads()[0].text(), ',')[1..].size == shown
 }
