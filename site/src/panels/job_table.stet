@@ -26,7 +26,7 @@ pub view JobTable() {
 
   <div class="toolbar">
     <p class="muted">{basis()}</p>
-    <button class="small" disabled={@rows.is_empty()} on.click={download(@rows)}>
+    <button class="small" on.click={download(@rows)}>
       <Icon name={icons.download}/>"Download the work list"
     </button>
   </div>
