@@ -26,9 +26,10 @@ It opens on an example, whose road, readings and limits are made up and aren't a
 ## Questions that the brief left open
 
 - **Which of two overlapping readings counts?** The later one, even if it's better. On the same day,
-  the worse one. Readings don't expire, and a date in the future is refused. A spreadsheet's
-  `03/04/2026` is read day first. A sheet with any mistake adds nothing, and that includes ditto
-  marks (`"`) that would hide a row.
+  the worse one. Readings don't expire. A date in the future is refused, and so is one before 1900,
+  unless it's in a saved road. A spreadsheet's `03/04/2026` is read day first. Sheets are imported
+  one at a time. One with any mistake adds nothing, and that includes ditto marks (`"`) that would
+  hide a row.
 - **Which of two clauses wins?** The heavier treatment, so their order doesn't matter. The surface
   goes light grading, heavy grading, new gravel. Drainage is planned apart, and goes cleaning,
   recutting. Of two bridging or minimum clauses for one treatment, the longer counts.
@@ -39,10 +40,14 @@ It opens on an example, whose road, readings and limits are made up and aren't a
   same or heavier work on the other. A gap with any unknown road in it is left open.
 - **What happens to a short job?** It grows evenly at both ends, or at one if the other meets
   unknown road, heavier work or the road's end. With no room it stays, and is marked. Heavier work
-  is joined first, and gaps are bridged both before and after jobs grow.
+  is joined first, and gaps are bridged both before and after jobs grow. Each job grows by itself,
+  so two that are near each other can become one that's longer than the minimum.
 - **How much gravel?** Each piece is topped up to the full depth, in a layer no thinner than the
   thinnest allowed. An unmeasured depth counts as none. Each job is rounded up to whole loose cubic
   meters and whole loads, and the totals add up those figures.
+- **What is kept?** Every change is saved at once, and all tabs share the one road. If another tab
+  changes it while a form is open, the form warns once before it saves. What's typed in a form is
+  lost at Escape or a reload. Undo keeps 100 steps, until the page is left or another tab saves.
 
 ## What's proved
 
@@ -62,17 +67,20 @@ words mean, such as "heavier", "under" and "sound", is written out apart from th
   that has a bridging or minimum clause. How far joining reaches is only tested.
 - **A job's gravel is enough.** Its order tops up every meter as described above. It's never short,
   or a whole cubic meter or load too large. The total adds up the jobs' orders.
+- No reading that's typed or imported is dated in the future or before 1900, or runs off the road.
+  That good readings are accepted is only tested.
 - A reading gives way only to a later one, or to one of the same day that's at least as bad.
 - Taking the missing readings can't show that a piece which was judged sound needed work.
 - Planning the road and listing its jobs always end, and never panic.
 
-The proofs start at readings that have been entered, and stop at the lists that the page is given.
-They don't cover how the page calls the planner, or anything that it draws, prints or downloads.
+The proofs stop at the lists that the page is given. They don't cover how a sheet is split into
+rows, how the page calls the rules, or anything that it draws, prints or downloads.
 
 ## What's only tested
 
 - That gaps are bridged and jobs lengthened as described above, and no more. That's compared with a
-  slow model, meter by meter, on generated roads of both layers, with partly surveyed stretches.
+  slow model, meter by meter, on generated roads of both layers, with partly surveyed stretches. The
+  proofs alone would allow a planner that joined nothing, or that bridged gaps of any length.
 - A job's name and notes, and the rows of the download. They're compared with a slow model of the
   whole plan, on generated surveys.
 - All that the page shows: the diagram, the totals, the lists and the explanations. Page tests read
@@ -81,19 +89,23 @@ They don't cover how the page calls the planner, or anything that it draws, prin
   [test/paint.mjs](test/paint.mjs) reads the pixels in light, dark, high-contrast and print styles.
 - That a list of 150 jobs is whole on paper, though the screen draws only the rows in view.
   [test/paper.mjs](test/paper.mjs) prints it to a PDF. Stet prints up to 10,000 rows of a list.
+- That a change outlasts a killed browser. [test/crash.mjs](test/crash.mjs) kills Chromium three
+  seconds after one.
+- That a sheet gives a reading for every row or is refused, on generated sheets with stray quotes.
 - Forms, imports, files, Undo, saving, two tabs at once, touch, and the phone and print layouts.
 
-The limits on a saved or opened road, such as a depth of at most 500 mm, are checked as it's read.
+The limits on readings and gravel, such as a depth of at most 500 mm, are checked as a saved road is
+read. Its name and landmarks aren't.
 
-The longest road tried has 60 km and 1,800 readings, where a change took about a fifth of a second.
-Planning time grows with the square of the number of readings.
+Planning time grows with the square of the number of readings. A change took about a fifth of a
+second with 1,800 readings, 0.8 s with 6,000, 1.3 s with 9,000 and 12 s with 30,000.
 
 ## The code
 
 In site/src, rules/ has the planner and the readers, with no vars or views. Start at plan.stet.
 state/ has what the page remembers, and diagram/, panels/ and forms/ have the views. The
-scripts in test/ are in JavaScript, since Stet's page tests can't read an element's pixels or print
-a PDF.
+scripts in test/ are in JavaScript, since Stet's page tests can't read an element's pixels, print a
+PDF or kill the browser.
 
 The page uses Stet's look, data tables, dialogs, tabs, menus, toasts, tooltips, shortcuts, range
 slider, uploads, icons and undo. It leaves these parts:

@@ -88,7 +88,7 @@ class Tab {
     Object.assign(this, { address, send });
   }
 
-  // Opens the page on a project, as if this browser had saved it.
+  // Opens the page on a project, which it finds in plain storage until it has saved a change.
   async open(project) {
     const source = `localStorage["gravel-road"] = ${JSON.stringify(JSON.stringify(project))}`;
     await this.send("Page.enable");
