@@ -93,7 +93,8 @@ class Tab {
     const source = `localStorage["gravel-road"] = ${JSON.stringify(JSON.stringify(project))}`;
     await this.send("Page.enable");
     await this.send("Page.addScriptToEvaluateOnNewDocument", { source });
-    if ((await this.load()) !== project.road.name) throw new Error("The page didn't read the road.");
+    const name = await this.load();
+    if (name !== project.road.name) throw new Error("The page didn't read the road.");
   }
 
   // Opens the page on whatever this browser has saved, and returns the road's name.

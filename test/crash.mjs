@@ -26,7 +26,8 @@ async function findItGone(tab) {
   await openBesideClauses(tab);
 
   // What a crash took comes back a moment after the page opens.
-  for (let tries = 0; tries < 100 && (await tab.run(countClauses)) !== 12; tries++) await sleep(100);
+  const deadline = Date.now() + 10_000;
+  while ((await tab.run(countClauses)) !== 12 && Date.now() < deadline) await sleep(100);
   assert.equal(await tab.run(countClauses), 12, "the change was lost");
 }
 
