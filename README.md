@@ -15,7 +15,7 @@ It's written in Stet, whose pages are experimental. It has been tried only in Ch
 
 It opens on an example, whose road, readings and limits are made up and aren't a standard.
 
-1. Choose **Project › Start a new road**, and give its length, width and gravel depth.
+1. Choose **Project › Start a new road**, and give its length (up to 200 km), width and gravel depth.
 2. Under **Readings**, type them in or import them from a spreadsheet. Write a distance as `2+350`,
    `2350` or `2.35 km`.
 3. Build **clauses** that choose a treatment, bridge short gaps or set a minimum job. The plan
@@ -27,9 +27,9 @@ It opens on an example, whose road, readings and limits are made up and aren't a
 
 - **Which of two overlapping readings counts?** The later one, even if it's better. On the same day,
   the worse one. Readings don't expire. A date in the future is refused, and so is one before 1900,
-  unless it's in a saved road. A spreadsheet's `03/04/2026` is read day first. Sheets are imported
-  one at a time. One with any mistake adds nothing, and that includes ditto marks (`"`) that would
-  hide a row.
+  unless it's in a saved road. A spreadsheet's `03/04/2026` is read day first, and a date that can't
+  be read, such as `14/10/26`, is quoted back. Sheets are imported one at a time. One with any
+  mistake adds nothing, and that includes ditto marks (`"`) that would hide a row.
 - **Which of two clauses wins?** The heavier treatment, so their order doesn't matter. The surface
   goes light grading, heavy grading, new gravel. Drainage is planned apart, and goes cleaning,
   recutting. Of two bridging or minimum clauses for one treatment, the longer counts.
@@ -38,10 +38,15 @@ It opens on an example, whose road, readings and limits are made up and aren't a
   enough to get work, which is then marked as partly surveyed.
 - **What is bridged?** A gap of sound road or lighter work, with the treatment on one side and the
   same or heavier work on the other. A gap with any unknown road in it is left open.
-- **What happens to a short job?** It grows evenly at both ends, or at one if the other meets
-  unknown road, heavier work or the road's end. With no room it stays, and is marked. Heavier work
-  is joined first, and gaps are bridged both before and after jobs grow. Each job grows by itself,
-  so two that are near each other can become one that's longer than the minimum.
+- **When do jobs share a minimum?** A gap of sound road or lighter work between two jobs of one
+  treatment is filled if it's no longer than what they lack of their minimum, added together. The
+  shortest gap goes first, or of equal ones the nearest to the road's start, and later gaps go by
+  the joined job's length. The filled meters count as lengthened. So no job grows into another of
+  its own treatment.
+- **What happens to a job that's still short?** It grows evenly at both ends, or at one if the other
+  meets unknown road, heavier work or the road's end. With no room it stays, and is marked.
+- **In what order?** Heavier work is joined first. For each treatment, gaps are bridged, jobs share
+  their minimum, short jobs grow, and gaps are bridged again.
 - **How much gravel?** Each piece is topped up to the full depth, in a layer no thinner than the
   thinnest allowed. An unmeasured depth counts as none. Each job is rounded up to whole loose cubic
   meters and whole loads, and the totals add up those figures.
