@@ -1,5 +1,5 @@
 // Joins pieces into stretches that are worth sending a crew to, by bridging short gaps and
-// lengthening short jobs. Both only ever add work.
+// lengthening short jobs, toward each other first and then outward. Both only ever add work.
 import ./clauses { Clause, longest_gap, minimum_length }
 import ./span { Meter, Span }
 import ./spot { Reason, Spot }
@@ -84,21 +84,47 @@ fn short_gaps(spots: Strip<Spot>, treatment: Treatment, longest: Meter) -> List<
   gaps
 }
 
-// Returns what each short job should grow to. Its room ends at unknown road, at heavier work or at
-// an end of the road.
+// Returns what the short jobs should grow to. A job's room ends at unknown road, at heavier work or
+// at an end of the road.
 fn longer_jobs(spots: Strip<Spot>, treatment: Treatment, minimum: Meter) -> List<Span> {
   claim if minimum == 0 { result.is_empty() }
 
   jobs = spots.spans_where(spot => spot.work == treatment)
   var grown = List<Span>()
   for room in spots.spans_where(spot => spot.has_room_for(treatment)) {
-    for job in jobs {
-      if room.contains(job) and job.length() < minimum { grown.push(lengthen(job, minimum, room)) }
-    }
+    inside = jobs.filter(job => room.contains(job))
+    grown += lengthen_all(inside, minimum, room).filter(job => not inside.has(job))
   }
 
   grown
 }
+
+// Returns what the jobs of one room become. They share their minimum before any of them grows.
+fn lengthen_all(jobs: [Span], minimum: Meter, room: Span) -> List<Span> {
+  share_minimum(jobs, minimum)
+    .map(job => if job.length() < minimum { lengthen(job, minimum, room) } else { job })
+}
+
+// Makes one job of two wherever the gap is no longer than what they lack between them. The
+// shortest gap goes first, and of equal ones the nearest to the road's start.
+fn share_minimum(jobs: [Span], minimum: Meter) -> List<Span> {
+  var gaps = List<Span>()
+  for i in 1..jobs.size { gaps.push(Span { from: jobs[i - 1].to, to: jobs[i].from }) }
+
+  var shared: List<Span> = jobs
+  for gap in gaps.sorted_by(it => (it.length(), it.from)) {
+    next = shared.partition_point(job => job.from < gap.to)
+    (before, after) = (shared[next - 1], shared[next])
+    if gap.length() <= shortfall(before, minimum) + shortfall(after, minimum) {
+      shared[next - 1] = Span { from: before.from, to: after.to }
+      shared.remove(next)
+    }
+  }
+
+  shared
+}
+
+fn shortfall(job: Span, minimum: Meter) -> Int { max(0, minimum - job.length()) }
 
 // Grows a job evenly at both ends, and slides it along if one end runs out of room.
 fn lengthen(job: Span, minimum: Meter, room: Span) -> Span {

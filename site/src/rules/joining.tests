@@ -1,7 +1,7 @@
 // These tests draw a road in the letters of slow_joining.tests. A capital is work on road that's
 // only partly surveyed, and an exclamation mark is unknown road that has one good reading.
 import ./fixtures { bridge, choose, minimum }
-import ./slow_joining { bridge_slowly, heaviest_first, lengthen_slowly, letter_for }
+import ./slow_joining { bridge_slowly, heaviest_first, lengthen_slowly, letter_for, share_slowly }
 import ./survey { Condition }
 
 table condition_of(letter: Char) -> Condition {
@@ -84,7 +84,37 @@ test "a job with no room stays short, and isn't dropped" {
 }
 
 test "a gap that lengthening has made short is bridged too" {
-  expect joined(".l....l.", [bridge(:light_grading, 2), minimum(:light_grading, 3)]) == "llllllll"
+  expect joined(".l.....l.", [bridge(:light_grading, 3), minimum(:light_grading, 3)]) == "lllllllll"
+}
+
+test "a gap is filled up to what its two jobs lack, and no further" {
+  expect joined(".l....l.", [bridge(:light_grading, 2), minimum(:light_grading, 3)]) == ".llllll."
+  expect joined(".l.....l.", [minimum(:light_grading, 3)]) == "lll...lll"
+}
+
+test "a long job lacks nothing, and its extra length doesn't count against its neighbor" {
+  expect joined(".l..lllll", [minimum(:light_grading, 3)]) == ".llllllll"
+  expect joined(".l...lllll", [minimum(:light_grading, 3)]) == "lll..lllll"
+}
+
+test "the shortest gap is filled first, and the next goes by the joined job's length" {
+  expect joined("..l....l.llll", [minimum(:light_grading, 4)]) == ".llll..llllll"
+  expect joined("llll.l....l..", [minimum(:light_grading, 4)]) == "llllll...llll"
+}
+
+test "of two equal gaps, the one nearer the road's start is filled first" {
+  expect joined("lll.l.lll", [minimum(:light_grading, 3)]) == "lllll.lll"
+}
+
+test "jobs that are still short together grow as one" {
+  expect joined("...l.l.l...", [minimum(:light_grading, 7)]) == "..lllllll.."
+}
+
+test "a minimum is shared across lighter work, but not unknown road or heavier work" {
+  expect joined("..hLh..", [minimum(:heavy_grading, 3)]) == "..hHh.."
+  expect joined("..h!h..", [minimum(:heavy_grading, 3)]) == "hhh!hhh"
+  expect joined("..hgh..", [minimum(:heavy_grading, 3)]) == "hhhghhh"
+  expect joined("..h..g", [minimum(:heavy_grading, 3)]) == ".hhh.g"
 }
 
 test "lighter work that heavier work has eaten into is lengthened again" {
@@ -141,6 +171,7 @@ test "joining agrees with the slow model" (
     for (work, (gap, length)) in joins {
       if not heaviest_first(layer).has(work) { continue }
       expected = bridge_slowly(expected, letter_for(work), gap)
+      expected = share_slowly(expected, letter_for(work), length)
       expected = lengthen_slowly(expected, letter_for(work), length)
       expected = bridge_slowly(expected, letter_for(work), gap)
     }
@@ -153,4 +184,17 @@ test "joining agrees with the slow model" (
 
     expect joined(road, clauses, layer) == expected.utf8()
   }
+}
+
+type Run = Int where 1 <= it <= 5
+type CrowdedMinimum = Int where 2 <= it <= 12
+
+// The roads above seldom have many jobs in one room, which is where the order of the gaps matters.
+test "a crowd of short jobs agrees with the slow model" (
+  runs: List<(Run, Run)>,
+  length: CrowdedMinimum,
+) {
+  road = runs.map(((job, gap)) => "g".repeat(job) + ".".repeat(gap)).join("")
+  expected = lengthen_slowly(share_slowly(road, 'g', length), 'g', length)
+  expect joined(road, [minimum(:new_gravel, length)]) == expected.utf8()
 }

@@ -36,6 +36,26 @@ pub fn bridge_slowly(road: [u8], letter: u8, longest: Int) -> List<u8> {
   })
 }
 
+pub fn share_slowly(road: [u8], letter: u8, minimum: Int) -> List<u8> {
+  var filled: List<u8> = road
+
+  // Two jobs can't lack more than a minimum each.
+  for length in 1..=2 * minimum {
+    for from in 1..road.size - length {
+      to = from + length
+      if road[from - 1] != letter or road[to] != letter { continue }
+      if road[from..to].any(it => rank(it) >= rank(letter)) { continue }
+
+      var before = 0, after = 0
+      while before < minimum and filled.get(from - 1 - before) == letter { before += 1 }
+      while after < minimum and filled.get(to + after) == letter { after += 1 }
+      if length <= (minimum - before) + (minimum - after) { filled[from..to].fill(letter) }
+    }
+  }
+
+  filled
+}
+
 pub fn lengthen_slowly(road: [u8], letter: u8, length: Int) -> List<u8> {
   var grown: List<u8> = road
   for start in 0..road.size {

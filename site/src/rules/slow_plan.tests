@@ -3,7 +3,7 @@
 import ./clauses { Clause, Test }
 import ./gravel { Gravelling, Order }
 import ./project { Project }
-import ./slow_joining { bridge_slowly, heaviest_first, lengthen_slowly, letter_for }
+import ./slow_joining { bridge_slowly, heaviest_first, lengthen_slowly, letter_for, share_slowly }
 import ./span { Span }
 import ./survey { Measure, Reading }
 import ./treatment { Layer, Treatment }
@@ -51,7 +51,7 @@ fn lengths_for(clauses: [Clause], work: Treatment) -> (Int, Int) {
   (gaps.max() else 0, minimums.max() else 0)
 }
 
-type Pass = bridge | lengthen
+type Pass = bridge | share | lengthen
 
 // Draws a layer after joining, and says which kind of pass last changed each meter.
 fn joined(project: Project, layer: Layer) -> (List<u8>, List<Pass?>) {
@@ -59,9 +59,10 @@ fn joined(project: Project, layer: Layer) -> (List<u8>, List<Pass?>) {
   var added_by = List<Pass?>.filled(road.size, none)
   for work in heaviest_first(layer) {
     (gap, minimum) = lengths_for(project.clauses, work)
-    for pass in [Pass.bridge, :lengthen, :bridge] {
+    for pass in [Pass.bridge, :share, :lengthen, :bridge] {
       after = match pass {
         :bridge => bridge_slowly(road, letter_for(work), gap)
+        :share => share_slowly(road, letter_for(work), minimum)
         :lengthen => lengthen_slowly(road, letter_for(work), minimum)
       }
 
@@ -112,7 +113,7 @@ pub fn list_slowly(project: Project) -> List<Item> {
         treatment,
         span,
         bridged: meters.count(meter => added_by[meter] == :bridge),
-        lengthened: meters.count(meter => added_by[meter] == :lengthen),
+        lengthened: meters.count(meter => added_by[meter] is some(:share | :lengthen)),
         partly_surveyed: meters.count(meter => not is_surveyed(project, layer, meter)),
         is_short: meters.size < lengths_for(project.clauses, treatment).1,
         gravel: if treatment == :new_gravel { order_for(project, meters) } else { none },
