@@ -72,6 +72,11 @@ words mean, such as "heavier", "under" and "sound", is written out apart from th
   that has a bridging or minimum clause. How far joining reaches is only tested.
 - **A job's gravel is enough.** Its order tops up every meter as described above. It's never short,
   or a whole cubic meter or load too large. The total adds up the jobs' orders.
+- No job grows into another of its own treatment, or up to it. Once jobs have shared their minimum,
+  each gap that's left between two is longer than they lack together. That's proved for the jobs of
+  any one stretch between unknown road, heavier work and the road's ends, in
+  [joining.stet](site/src/rules/joining.stet). That the planner hands over all of a stretch's jobs
+  together is only tested.
 - No reading that's typed or imported is dated in the future or before 1900, or runs off the road.
   That good readings are accepted is only tested.
 - A reading gives way only to a later one, or to one of the same day that's at least as bad.
@@ -83,9 +88,10 @@ rows, how the page calls the rules, or anything that it draws, prints or downloa
 
 ## What's only tested
 
-- That gaps are bridged and jobs lengthened as described above, and no more. That's compared with a
-  slow model, meter by meter, on generated roads of both layers, with partly surveyed stretches. The
-  proofs alone would allow a planner that joined nothing, or that bridged gaps of any length.
+- That gaps are bridged, minimums shared and jobs lengthened as described above, and no more. That's
+  compared with a slow model, meter by meter, on generated roads of both layers, with partly
+  surveyed stretches. The proofs alone would allow a planner that joined nothing, that bridged or
+  filled gaps of any length, or that took the gaps in another order.
 - A job's name and notes, and the rows of the download. They're compared with a slow model of the
   whole plan, on generated surveys.
 - All that the page shows: the diagram, the totals, the lists and the explanations. Page tests read

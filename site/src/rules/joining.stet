@@ -1,7 +1,7 @@
 // Joins pieces into stretches that are worth sending a crew to, by bridging short gaps and
 // lengthening short jobs, toward each other first and then outward. Both only ever add work.
 import ./clauses { Clause, longest_gap, minimum_length }
-import ./span { Meter, Span }
+import ./span { Meter, Span, are_separate }
 import ./spot { Reason, Spot }
 import ./strip { Strip }
 import ./terms { joins }
@@ -101,6 +101,15 @@ fn longer_jobs(spots: Strip<Spot>, treatment: Treatment, minimum: Meter) -> List
 
 // Returns what the jobs of one room become. They share their minimum before any of them grows.
 fn lengthen_all(jobs: [Span], minimum: Meter, room: Span) -> List<Span> {
+  proved require are_separate(jobs) and jobs.all(job => room.contains(job))
+
+  // No job grows into another, or even up to it.
+  claim are_separate(result)
+  claim every job in jobs { result.any(grown => grown.contains(job)) }
+  claim every job in result {
+    room.contains(job) and job.length() >= min(minimum, room.length())
+  }
+
   share_minimum(jobs, minimum)
     .map(job => if job.length() < minimum { lengthen(job, minimum, room) } else { job })
 }
@@ -108,11 +117,35 @@ fn lengthen_all(jobs: [Span], minimum: Meter, room: Span) -> List<Span> {
 // Makes one job of two wherever the gap is no longer than what they lack between them. The
 // shortest gap goes first, and of equal ones the nearest to the road's start.
 fn share_minimum(jobs: [Span], minimum: Meter) -> List<Span> {
+  proved require are_separate(jobs)
+  claim are_separate(result)
+  claim if minimum == 0 { result == jobs }
+  claim every job in jobs { result.any(it => it.contains(job)) }
+  claim every job in result {
+    jobs.any(it => it.from == job.from) and jobs.any(it => it.to == job.to)
+  }
+
+  claim every i in 1..result.size { is_out_of_reach(result[i - 1], result[i], minimum) }
+
   var gaps = List<Span>()
   for i in 1..jobs.size { gaps.push(Span { from: jobs[i - 1].to, to: jobs[i].from }) }
+  gaps.sort_by(gap => (gap.length(), gap.from))
 
   var shared: List<Span> = jobs
-  for gap in gaps.sorted_by(it => (it.length(), it.from)) {
+  for done, gap in gaps {
+    invariant are_separate(shared)
+    invariant every waiting in gaps[done..] {
+      any i in 1..shared.size {
+        shared[i - 1].to == waiting.from and shared[i].from == waiting.to
+      }
+    }
+
+    // Jobs only get longer, so a gap that was left open stays too long to fill.
+    invariant every i in 1..shared.size {
+      is_out_of_reach(shared[i - 1], shared[i], minimum)
+        or gaps[done..].any(waiting => waiting.to == shared[i].from)
+    }
+
     next = shared.partition_point(job => job.from < gap.to)
     (before, after) = (shared[next - 1], shared[next])
     if gap.length() <= shortfall(before, minimum) + shortfall(after, minimum) {
@@ -125,6 +158,11 @@ fn share_minimum(jobs: [Span], minimum: Meter) -> List<Span> {
 }
 
 fn shortfall(job: Span, minimum: Meter) -> Int { max(0, minimum - job.length()) }
+
+// The two would still be apart if each put all that it lacks on the side that faces the other.
+spec fn is_out_of_reach(before: Span, after: Span, minimum: Meter) -> Bool {
+  max(before.to, before.from + minimum) < min(after.from, after.to - minimum)
+}
 
 // Grows a job evenly at both ends, and slides it along if one end runs out of room.
 fn lengthen(job: Span, minimum: Meter, room: Span) -> Span {

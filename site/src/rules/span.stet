@@ -23,6 +23,13 @@ pub fn Span.meters_shared(self, other: Span) -> Meter {
   max(0, min(@to, other.to) - max(@from, other.from))
 }
 
+// The spans are in order along the road, with at least a meter between any two.
+pub spec fn are_separate(spans: [Span]) -> Bool {
+  every j in 0..spans.size {
+    every i in 0..j { spans[i].to < spans[j].from }
+  }
+}
+
 // Returns the first place after `from` where one of the spans starts or ends, or `limit` if that
 // comes sooner.
 pub fn next_edge(spans: [Span], from: Meter, limit: Meter) -> Meter {

@@ -1,6 +1,6 @@
 // A strip gives one value to every meter of a road. The survey's findings, the treatments and the
 // lanes of the diagram are all strips.
-import ./span { Meter, Span, any_road, next_edge }
+import ./span { Meter, Span, any_road, are_separate, next_edge }
 
 pub data Band<T> { span: Span, value: T }
 
@@ -98,6 +98,7 @@ pub spec fn Strip.repainted_at(self, meter: Int, spans: [Span], change: pure fn(
 
 // Returns the longest unbroken stretches whose values pass the test, in order.
 pub fn Strip.spans_where(self, is_wanted: pure fn(T) -> Bool) -> List<Span> {
+  claim are_separate(result)
   claim every meter in 0..@length {
     if @at(meter).map(is_wanted) == true { result.any(span => span.has(meter)) }
   }
