@@ -47,6 +47,26 @@ test "a sheet with a mistake adds nothing until it's mended" {
   expect totals(tab)[4] == "100 m"
 }
 
+test "a date that can't be read is quoted, and a blank one is asked for" {
+  tab = open_test_road()
+  open_import(tab)
+  advice = "can't be read as a day. Write it as 14/10/2026 (day first) or 2026-10-14."
+  long = "x".repeat(200)
+  for (date, said) in [
+    ("14/10/26", "Row 2: “14/10/26” {advice}"),
+    ("", "Row 2: Give the day of the survey."),
+    (long, "Row 2: “{long}” {advice}"),
+  ] {
+    tab.type(box, "measure,from,to,reading,date\nruts,0,9,0,{date}\nruts,9,20,0,2026-11-01")
+    tab.click("Add the readings")
+    expect tab.texts(css("dialog li")) == [said]
+    expect not tab.overflows_horizontally(css("dialog .alert"))
+  }
+
+  tab.click("Cancel")
+  expect tab.is_disabled("Undo")
+}
+
 test "the second of two dropped sheets isn't left out in silence" {
   tab = open_test_road()
   open_import(tab)

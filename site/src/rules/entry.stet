@@ -61,7 +61,12 @@ pub fn Entry.read_with_any_past_date(self, road_length: Meter, today: time.Date)
     }
   }
 
-  date = read_date(@date.trim()) else fail Mistake { text: "Give the day of the survey." }
+  day = @date.trim()
+  if day.is_blank() { fail Mistake { text: "Give the day of the survey." } }
+  date = read_date(day) else fail Mistake {
+    text: "“{day}” can't be read as a day. Write it as 14/10/2026 (day first) or 2026-10-14.",
+  }
+
   if date > today {
     fail Mistake { text: "The day of the survey is in the future." }
   }

@@ -30,8 +30,13 @@ test "each mistake is named" {
   expect mistake(Entry { ..good, to: "100" }) == "The end has to be further along than the start."
   expect mistake(Entry { ..good, to: "1001" }) == "The road ends at 1+000."
   expect mistake(Entry { ..good, date: "2026-11-10" }) == "The day of the survey is in the future."
-  for date in ["", "31/11/2026", "9/11/26"] {
+  for date in ["", " ", "\u{a0}"] {
     expect mistake(Entry { ..good, date }) == "Give the day of the survey."
+  }
+
+  for date in ["31/11/2026", "9/11/26", "9 Nov"] {
+    expect mistake(Entry { ..good, date })
+      == "“{date}” can't be read as a day. Write it as 14/10/2026 (day first) or 2026-10-14."
   }
 
   for date in ["0026-11-09", "9/11/0202", "1899-12-31"] {
