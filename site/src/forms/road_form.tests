@@ -77,6 +77,27 @@ test "a new road keeps the clauses, and asks for readings" {
   expect tab.texts(css("h1")) == ["Test road"]
 }
 
+test "a new road can be 200 km long, and a longer one is told the limit" {
+  tab = open_test_road()
+  tab.click("Project")
+  tab.click("Start a new road")
+  tab.type("Name", "Ridge road")
+  for (length, said) in [
+    ("201 km", "A road can be at most 200 km long."),
+    ("200+001", "A road can be at most 200 km long."),
+    ("12,500", "Write the length as 2+350, 2350 or 2.35 km."),
+    ("250000", "A road can be at most 200 km long."),
+  ] {
+    tab.type("Length", length)
+    tab.click("Start the road")
+    expect tab.texts(css("dialog [role=alert]")) == [said]
+  }
+
+  tab.type("Length", "200 km")
+  tab.click("Start the road")
+  expect tab.texts(css("h1")) == ["Ridge road"] and totals(tab)[4] == "200,000 m"
+}
+
 test "a form that was left open doesn't take back the width that another tab gave" {
   first = open_test_road()
   second = open_tab("/")

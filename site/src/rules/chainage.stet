@@ -1,5 +1,5 @@
 // Distances as road engineers write them. A chainage of 2+350 is 2 km and 350 m from the start.
-import ./span { Meter, Span }
+import ./span { Meter, Span, longest_road }
 
 type Kilometers = Decimal(3)
 
@@ -18,11 +18,26 @@ pub fn read(typed: Str) -> Meter? {
     return Meter.of((try Kilometers.read(number.trim())).units)
   }
 
+  Meter.of(try read_meters(text))
+}
+
+// Whether a distance is in one of those three forms, but is further than any road goes.
+pub fn is_too_far(typed: Str) -> Bool {
+  text = typed.trim().lower_ascii()
+  if text.strip_suffix("km") is some(number) {
+    // A float has room for more digits than Kilometers does.
+    return number.trim().to_float() is some(kilometers) and kilometers * 1000.0 > F64(longest_road)
+  }
+
+  read_meters(text) is some(meters) and meters > longest_road
+}
+
+// Reads "2+350" or "2350". A number with too many digits to hold still comes out past any road.
+fn read_meters(text: Str) -> Size? {
   (first, rest) = text.cut('+')
-  whole = try Meter.of(try first.parse_digits(10))
-  meters = rest else return whole
-  if meters.size != 3 { return none }
-  Meter.of(whole * 1000 + try meters.parse_digits(10))
+  meters = rest else return first.parse_size_clamped()
+  if first.is_empty() or meters.size != 3 { return none }
+  "{first}{meters}".parse_size_clamped()
 }
 
 expect write(0) == "0+000" and write(2050) == "2+050" and write(12_345) == "12+345"
@@ -40,3 +55,20 @@ test "what's ambiguous or off any road isn't read" {
 }
 
 test "a chainage reads back" (meter: Meter) { expect read(write(meter)) == meter }
+
+test "a distance in any of the three forms is either read or too far" (far: u32) {
+  for meters in [Int(far), 200_000, 200_001] {
+    (whole, part) = (meters / 1000, (meters % 1000).zero_pad(3))
+    for text in ["{whole}+{part}", " {meters} ", "{whole}.{part} KM"] {
+      expect read(text) == Meter.of(meters) and is_too_far(text) == (meters > 200_000)
+    }
+  }
+}
+
+test "a distance is too far however many digits it has, but not if it's badly written" {
+  huge = "9".repeat(30)
+  for text in [huge, "{huge}+000", "{huge} km"] { expect is_too_far(text) }
+  for text in ["", "250,000", "250+00", "250+0000", "250000.5", "-201 km", "1.2345 km", "inf km"] {
+    expect not is_too_far(text)
+  }
+}

@@ -2,6 +2,7 @@
 import ./chainage
 import ./entry { Mistake, read_place }
 import ./project { Landmark, Road, RoadLength }
+import ./span { longest_road }
 import ./survey { Reading }
 
 // `landmarks` has one on each line, as in "5+400 Market".
@@ -22,6 +23,10 @@ pub fn RoadEntry.read(self, readings: [Reading]) -> Road fails Mistake {
   }
 
   if @name.is_blank() { fail Mistake { text: "Give the road a name." } }
+  if chainage.is_too_far(@length) {
+    fail Mistake { text: "A road can be at most {longest_road / 1000} km long." }
+  }
+
   length = read_place(@length, "length")
   if length < shortest_road {
     fail Mistake { text: "That's only {length} m. For kilometers, write it as 12 km." }
