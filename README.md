@@ -100,6 +100,8 @@ rows, how the page calls the rules, or anything that it draws, prints or downloa
   [test/paint.mjs](test/paint.mjs) reads the pixels in light, dark, high-contrast and print styles.
 - That a list of 150 jobs is whole on paper, though the screen draws only the rows in view.
   [test/paper.mjs](test/paper.mjs) prints it to a PDF. Stet prints up to 10,000 rows of a list.
+- That a number stays on one line with its unit, in the jobs' and the clauses' notes.
+  [test/wrapping.mjs](test/wrapping.mjs) measures the example's at seven widths.
 - That a change outlasts a killed browser. [test/crash.mjs](test/crash.mjs) kills Chromium three
   seconds after one.
 - That a sheet gives a reading for every row or is refused, on generated sheets with stray quotes.
@@ -115,8 +117,8 @@ second with 1,800 readings, 0.8 s with 6,000, 1.3 s with 9,000 and 12 s with 30,
 
 In site/src, rules/ has the planner and the readers, with no vars or views. Start at plan.stet.
 state/ has what the page remembers, and diagram/, panels/ and forms/ have the views. The
-scripts in test/ are in JavaScript, since Stet's page tests can't read an element's pixels, print a
-PDF or kill the browser.
+scripts in test/ are in JavaScript, since Stet's page tests can't read an element's pixels, see
+where a line breaks, print a PDF or kill the browser.
 
 The page uses Stet's look, data tables, dialogs, tabs, menus, toasts, tooltips, shortcuts, range
 slider, uploads, icons and undo. It leaves these parts:

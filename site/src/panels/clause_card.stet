@@ -1,6 +1,6 @@
 // One clause, as a sentence whose words are fields.
 import icons { Icon }
-import ../rules/chainage { write_length }
+import ../rules/chainage { write_unbroken }
 import ../rules/reach
 import ../state/desk
 import ../rules/clauses { Clause, Comparison, Test, Tests }
@@ -67,14 +67,14 @@ fn describe_effect(clause: Clause) -> Text {
 
   meters = reach.stretches(desk.plan, desk.clauses, clause).sum(stretch => stretch.length())
   if clause.effect is not :choose(_) {
-    return if meters == 0 { "Adds nothing on this road." } else { "Adds {write_length(meters)}." }
+    return if meters == 0 { "Adds nothing on this road." } else { "Adds {write_unbroken(meters)}." }
   }
 
   match (meters, reach.meters_outweighed(desk.plan, clause)) {
     (0, 0) => "Matches nothing on this road."
-    (_, 0) => "Chooses {write_length(meters)}."
+    (_, 0) => "Chooses {write_unbroken(meters)}."
     (0, _) => "Heavier work wins wherever this matches."
-    (_, lost) => "Chooses {write_length(meters)}. Heavier work wins {write_length(lost)} more."
+    (_, lost) => "Chooses {write_unbroken(meters)}. Heavier work wins {write_unbroken(lost)} more."
   }
 }
 

@@ -37,9 +37,12 @@ pub fn row(job: Item) -> JobRow {
 
 fn additions(job: Item) -> Text {
   var notes = List<Text>()
-  if job.bridged > 0 { notes.push("Bridges {chainage.write_length(job.bridged)}.") }
+  if job.bridged > 0 {
+    notes.push("Bridges {chainage.write_unbroken(job.bridged)}.")
+  }
+
   if job.lengthened > 0 {
-    notes.push("Lengthened by {chainage.write_length(job.lengthened)}.")
+    notes.push("Lengthened by {chainage.write_unbroken(job.lengthened)}.")
   }
 
   notes.join(" ")
@@ -49,7 +52,7 @@ fn warnings(job: Item) -> Text {
   var notes = List<Text>()
   if job.is_short { notes.push("No room to reach its minimum.") }
   if job.partly_surveyed > 0 {
-    notes.push("{chainage.write_length(job.partly_surveyed)} is only partly surveyed.")
+    notes.push("{chainage.write_unbroken(job.partly_surveyed)} is only partly surveyed.")
   }
 
   notes.join(" ")
@@ -63,7 +66,7 @@ pub fn to_csv(rows: [JobRow], plan: Plan) -> Text {
   ])
   for job in rows {
     (gravel, loads) = (job.gravel.map(it => "{it}") else "", job.loads.map(it => "{it}") else "")
-    notes = "{job.additions} {job.warnings}"
+    notes = "{job.additions} {job.warnings}".replace(chainage.no_break_space, " ")
     sheet.write_row([
       job.name,
       job.treatment.label,

@@ -27,4 +27,7 @@ test "the download has each of the slow model's jobs and unknown stretches" (see
     expect rows[i][7].contains("only partly surveyed") == (job.partly_surveyed > 0)
     expect rows[i][7].contains("No room") == job.is_short
   }
+
+  // The page's no-break spaces stay on the page.
+  expect rows.all(cells => not cells[7].contains("\u{a0}"))
 }

@@ -1,6 +1,8 @@
 // Distances as road engineers write them. A chainage of 2+350 is 2 km and 350 m from the start.
 import ./span { Meter, Span, longest_road }
 
+pub const no_break_space = "\u{a0}"
+
 type Kilometers = Decimal(3)
 
 pub fn write(meter: Meter) -> Text { "{meter / 1000}+{(meter % 1000).zero_pad(3)}" }
@@ -9,6 +11,9 @@ pub fn write_span(stretch: Span) -> Text { "{write(stretch.from)} to {write(stre
 
 // Lengths are exact, so that a list of them adds up.
 pub fn write_length(meters: Int) -> Text { "{meters.with_commas()} m" }
+
+// For a sentence that may wrap, where the number and its unit should stay on one line.
+pub fn write_unbroken(meters: Int) -> Text { write_length(meters).replace(" ", no_break_space) }
 
 // Reads "2+350", "2350" or "2.35 km". It refuses "2+35" and "2.35", which could each mean two
 // things.
