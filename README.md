@@ -21,7 +21,10 @@ It opens on an example, whose road, readings and limits are made up and aren't a
 3. Build **clauses** that choose a treatment, bridge short gaps or set a minimum job. The plan
    follows as you type, and each clause says how much road it affects.
 4. Point at the diagram, or use the arrow keys on it, to see why a place gets its work.
-5. Download or print the **work list**. **Project** also saves the road to a file, and opens one.
+5. Under **Budget**, give the rates, gravel's price and the budget, rank the treatments, and add any
+   key stretches. Each job gets a priority, a cost and a status.
+6. Download or print the **work list**. **Project** also saves the road to a file, and opens one.
+   The diagram is printed in strips of about equal length, and of at most 5 km.
 
 ## Questions that the brief left open
 
@@ -53,6 +56,30 @@ It opens on an example, whose road, readings and limits are made up and aren't a
 - **What is kept?** Every change is saved at once, and all tabs share the one road. If another tab
   changes it while a form is open, the form warns once before it saves. What's typed in a form is
   lost at Escape or a reload. Undo keeps 100 steps, until the page is left or another tab saves.
+
+## Costs and the budget
+
+Pricing never changes the jobs themselves.
+
+- **Figures** are whole shillings: up to 100,000 for a rate or gravel's price, and 2,000,000,000 for
+  the budget. Commas may be left out, but not misplaced, so `1,80,000` is refused. A blank isn't zero.
+- **A job costs** its length times its rate, and new gravel adds its listed m³ times the price. A
+  job that needs a blank figure has no cost, and the totals that leave it out say so.
+- **Priority** goes first to jobs that share a meter with a key stretch, then by the ranking, then
+  by the worst reading that counts under the job, and then to the nearest to the road's start. The
+  worst is the thinnest gravel for new gravel, the deepest ruts for grading and the most blockage
+  for drainage, on bridged and lengthened meters too. A job with no such reading follows the others.
+- **Jobs are funded** whole, by priority. One that the money left doesn't cover waits, and the next
+  is tried. New gravel is funded only along with every drainage job that shares a meter with it.
+  Those not yet funded are paid for at its turn, all or nothing, or else keep their own turns.
+- **A status** is "Funded", "Not priced" or "Waiting". It's "Waiting for drainage" if the money
+  covered the gravel alone at its turn, even if that drainage is funded later. With a blank budget
+  there are no statuses. With one, the diagram marks every job that isn't funded, priced or not.
+- **Key stretches** are checked like a reading's start and end, and may overlap. One that's entered
+  twice is kept once. The road can't be shortened into one.
+- **All of this is saved** and undone with the road. One that was saved before there were budgets
+  opens with blank figures, the default ranking and no key stretches. A new road keeps the rates,
+  price and ranking, but not the budget or the key stretches.
 
 ## What's proved
 
