@@ -27,14 +27,19 @@ pub fn read(typed: Str) -> Meter? {
 }
 
 // Whether a distance is in one of those three forms, but is further than any road goes.
-pub fn is_too_far(typed: Str) -> Bool {
+pub fn is_too_far(typed: Str) -> Bool { read_too_far(typed) is not none }
+
+// Reads only such a distance, so that it can be compared with another.
+pub fn read_too_far(typed: Str) -> Int? {
   text = typed.trim().lower_ascii()
-  if text.strip_suffix("km") is some(number) {
+  meters = if text.strip_suffix("km") is some(number) {
     // A float has room for more digits than Kilometers does.
-    return number.trim().to_float() is some(kilometers) and kilometers * 1000.0 > F64(longest_road)
+    (try number.trim().to_float()) * 1000.0
+  } else {
+    F64(try read_meters(text))
   }
 
-  read_meters(text) is some(meters) and meters > longest_road
+  if meters > F64(longest_road) { meters.round().to_int() else Int.max_value() } else { none }
 }
 
 // Reads "2+350" or "2350". A number with too many digits to hold still comes out past any road.

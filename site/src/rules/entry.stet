@@ -45,15 +45,7 @@ pub fn Entry.read_with_any_past_date(self, road_length: Meter, today: time.Date)
     fails Mistake {
   claim if succeeds { result.date <= today and result.span.to <= road_length }
 
-  (from, to) = (read_place(@from, "start"), read_place(@to, "end"))
-  if to <= from {
-    fail Mistake { text: "The end has to be further along than the start." }
-  }
-
-  if to > road_length {
-    fail Mistake { text: "The road ends at {chainage.write(road_length)}." }
-  }
-
+  span = read_span(@from, @to, road_length)
   amount = @amount.trim().to_int() else -1
   if amount < 0 or amount > @measure.limit {
     fail Mistake {
@@ -71,7 +63,23 @@ pub fn Entry.read_with_any_past_date(self, road_length: Meter, today: time.Date)
     fail Mistake { text: "The day of the survey is in the future." }
   }
 
-  Reading { measure: @measure, span: Span { from, to }, amount, date }
+  Reading { measure: @measure, span, amount, date }
+}
+
+pub fn read_span(start: Str, end: Str, road_length: Meter) -> Span fails Mistake {
+  claim if succeeds { result.to <= road_length }
+
+  from = chainage.read_too_far(start) else read_place(start, "start")
+  to = chainage.read_too_far(end) else read_place(end, "end")
+  if to <= from {
+    fail Mistake { text: "The end has to be further along than the start." }
+  }
+
+  if to > road_length {
+    fail Mistake { text: "The road ends at {chainage.write(road_length)}." }
+  }
+
+  Span { from, to }
 }
 
 pub fn read_place(text: Str, name: Str) -> Meter fails Mistake {

@@ -49,3 +49,20 @@ test "each mistake is named" {
       == "Ditch blockage has to be a whole number, from 0 to 100%."
   }
 }
+
+test "a start or an end past 200 km is told what one just past the road's end is" {
+  for (far, further) in [
+    (Text("1001"), Text("1002")),
+    ("200+001", "200+002"),
+    ("250 km", "250.001 km"),
+    ("250000", "9".repeat(30)),
+    ("250000", "{"9".repeat(30)} km"),
+  ] {
+    expect mistake(Entry { ..good, to: far }) == "The road ends at 1+000."
+    expect mistake(Entry { ..good, from: far, to: further }) == "The road ends at 1+000."
+    for (from, to) in [(far, good.to), (far, far), (further, far)] {
+      expect mistake(Entry { ..good, from, to })
+        == "The end has to be further along than the start."
+    }
+  }
+}
