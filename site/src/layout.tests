@@ -1,5 +1,5 @@
-import test_tabs { css, open_blank_tab, role }
-import ./test_road { open_test_road, totals }
+import test_tabs { css, open_blank_tab, open_tab, role }
+import ./test_road { drawn, open_test_road, totals }
 
 with test_tabs
 
@@ -57,4 +57,18 @@ test "a printout has the whole road and the work list, and no controls" {
   tab.set_printing(true)
   expect tab.is_visible(css(".work-list")) and tab.is_visible(css(".tick span", text: "1+000"))
   expect not tab.is_visible("Undo") and not tab.is_visible("Clause 1 treatment")
+}
+
+test "the example prints as two strips that cover it, however the screen is zoomed" {
+  tab = open_tab("/")
+  tab.click("Zoom in")
+  tab.set_printing(true)
+  expect tab.texts(css(".printed-strip figcaption")) == ["0+000 to 4+200", "4+200 to 8+400"]
+  expect tab.texts(css(".printed-strip .jobs b")).join(" ")
+    == "S1 S2 S3 S4 S5 S6 S7 D1 D2 D3 S7 S8 S9 S10 S11 S12 D4 D5 D6"
+  expect drawn(tab, ".printed-strip:last-child .jobs.drainage").last() == "unknown 929-1000"
+  expect not tab.is_visible(css(".diagram > .lanes"))
+
+  tab.set_printing(false)
+  expect tab.is_visible(css(".diagram > .lanes")) and tab.count(css(".printed-strip")) == 0
 }

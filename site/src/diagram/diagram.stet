@@ -5,8 +5,9 @@ import ../rules/survey { Measure }
 import ../rules/treatment { Layer, Treatment }
 import ../state/cursor
 import ../state/desk
+import ../state/screen
 import ../state/spotlight
-import ./frame { across, meter_at }
+import ./frame { across, meter_at, printed_frames }
 import ./axis { Axis }
 import ./inspector { Inspector }
 import ./lanes { JobLane, NeedLane, Overlay, ReadingLane }
@@ -19,31 +20,39 @@ pub view Diagram() {
       <p class="muted">"Point at the road to see why it gets its work."</p>
       <ZoomButtons/>
     </header>
-    <Lanes frame={zoom.shown}/>
+    <div class="lanes"><Lanes frame={zoom.shown}/><Glass frame={zoom.shown}/></div>
     <ZoomSlider/>
     <Legend/>
     <Inspector meter={cursor.meter}/>
+    if screen.is_printing { <PrintedStrips/> }
   </section>
 }
 
+// These are drawn only for the printer, since a long road's would slow every change.
+view PrintedStrips() {
+  for frame in printed_frames(desk.road.length) key frame.from {
+    <figure class="printed-strip">
+      <figcaption>{chainage.write_span(frame)}</figcaption>
+      <div class="lanes"><Lanes frame={frame}/></div>
+    </figure>
+  }
+}
+
 view Lanes(frame: Span) {
-  <div class="lanes">
-    <Lane class="axis" label="Chainage" detail="km+m"><Axis frame={frame}/></Lane>
-    for measure in Measure.all {
-      <Lane class="survey {measure.name}" label={measure.label} detail={measure.unit}>
-        <ReadingLane measure={measure} frame={frame}/>
-      </Lane>
-    }
-    for layer in Layer.all {
-      <Lane class="needs {layer.name}" label={layer.label} detail="needs">
-        <NeedLane layer={layer} frame={frame}/>
-      </Lane>
-      <Lane class="jobs {layer.name}" label={layer.label} detail="jobs">
-        <JobLane layer={layer} frame={frame}/>
-      </Lane>
-    }
-    <Glass frame={frame}/>
-  </div>
+  <Lane class="axis" label="Chainage" detail="km+m"><Axis frame={frame}/></Lane>
+  for measure in Measure.all {
+    <Lane class="survey {measure.name}" label={measure.label} detail={measure.unit}>
+      <ReadingLane measure={measure} frame={frame}/>
+    </Lane>
+  }
+  for layer in Layer.all {
+    <Lane class="needs {layer.name}" label={layer.label} detail="needs">
+      <NeedLane layer={layer} frame={frame}/>
+    </Lane>
+    <Lane class="jobs {layer.name}" label={layer.label} detail="jobs">
+      <JobLane layer={layer} frame={frame}/>
+    </Lane>
+  }
 }
 
 // This lies over all the lanes. It hears the pointer and the keys, and carries the cursor.

@@ -2,6 +2,7 @@
 import ../rules/span { Meter, Span }
 
 pub const narrowest = 50
+const longest_printed = 5000
 
 // Returns the frame that's nearest to the one asked for, on the road and wide enough to draw.
 pub fn fit(from: Int, to: Int, road: Span) -> Span {
@@ -13,6 +14,26 @@ pub fn fit(from: Int, to: Int, road: Span) -> Span {
   length = min(max(to - from, narrowest), road.length())
   start = from.clamp(road.from, road.to - length)
   Span { from: start, to: start + length }
+}
+
+// The frames that a road is printed in. They're of about equal length, so that the last isn't a
+// scrap, and they meet at whole hundreds of meters.
+pub fn printed_frames(road_length: Meter) -> List<Span> {
+  require road_length > 0
+  claim every frame in result { frame.to - frame.from <= 5000 }
+  claim result.first()?.from == 0 and result.last()?.to == road_length
+  claim every i in 1..result.size { result[i - 1].to == result[i].from }
+
+  count = road_length.ceil_div(longest_printed)
+  length = road_length.ceil_div(count * 100) * 100
+  var frames = List<Span>(), from = 0
+  while from < road_length {
+    to = min(from + length, road_length)
+    frames.push(Span { from, to })
+    from = to
+  }
+
+  frames
 }
 
 // How far across the frame a place is, in percent.
@@ -52,3 +73,10 @@ test "a span that runs out of the frame is cut at its edge" {
 
 expect ticks(Span { from: 130, to: 600 }) == [150, 200, 250, 300, 350, 400, 450, 500, 550, 600]
 expect ticks(span.any_road) == [0, 50_000, 100_000, 150_000, 200_000]
+
+test "a road is printed in as few strips as will do" {
+  expect printed_frames(5000).map(it => it.to) == [5000]
+  expect printed_frames(5001).map(it => it.to) == [2600, 5001]
+  expect printed_frames(20_000).map(it => it.to) == [5000, 10_000, 15_000, 20_000]
+  expect printed_frames(200_000).size == 40
+}

@@ -7,6 +7,7 @@ import ../rules/project_file
 import ../forms/road_form { RoadDialog }
 import ../diagram/zoom
 import ../state/desk
+import ../state/screen
 import ./lists
 
 type Form = this_road | new_road | saved_road
@@ -70,6 +71,5 @@ action print() {
 
   zoom.show_all()
   lists.select(:jobs)
-  await next_draw()
-  Window.print()
+  await screen.print()
 }
