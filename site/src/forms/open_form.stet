@@ -30,7 +30,7 @@ pub view OpenDialog(on.close) {
   <dialog.Dialog aria-label="Open a road" class="stack" on.close={on.close()}>
     <h2>"Open a road"</h2>
     <p class="muted">
-      "This replaces “{desk.road.name}”, with its readings and clauses. To keep those, save them to a file first."
+      "This replaces “{desk.road.name}”, with its readings, its clauses and all that's under Budget. To keep those, save them to a file first."
     </p>
     <uploads.DropZone class="empty" on.files={open_file(value)}>
       <p>"Drop a saved road here."</p>

@@ -14,16 +14,16 @@ pub view RoadDialog(is_new: Bool, on.close) {
   live title = if is_new { "Start a new road" } else { "Road and gravel" }
 
   fn save() {
-    readings = if is_new { [] } else { desk.readings }
+    kept = if is_new { desk.project.carried_over() } else { desk.project }
     road = {
       desk.warn_if_stale(edit @changes_seen)
-      @typed.read(readings)
+      @typed.read(kept.readings, kept.key_stretches)
     } catch found {
       @mistake = found.text
       return
     }
 
-    desk.replace(Project { road, gravelling: @gravelling, readings, clauses: desk.clauses })
+    desk.replace(Project { ..kept, road, gravelling: @gravelling })
     if is_new { lists.select(:readings) }
     on.close()
   }
@@ -33,7 +33,7 @@ pub view RoadDialog(is_new: Bool, on.close) {
       <h2>{@title}</h2>
       if is_new {
         <p class="muted">
-          "This keeps your clauses, and replaces “{desk.road.name}” and its readings. To keep those too, save them to a file first."
+          "This keeps your clauses, rates, gravel price and ranking, and replaces “{desk.road.name}” and its readings, budget and key stretches. To keep those too, save them to a file first."
         </p>
       }
       <div class="fields">

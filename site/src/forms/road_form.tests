@@ -1,5 +1,7 @@
 import test_tabs { BrowserTab, css, open_tab }
-import ../test_road { drawn, open_test_road, totals }
+import ../rules/project { Project }
+import ../rules/span { Span }
+import ../test_road { drawn, open_project, open_test_road, test_project, totals }
 
 with test_tabs
 
@@ -110,4 +112,15 @@ test "a form that was left open doesn't take back the width that another tab gav
   first.type("Name", "Ridge road")
   first.click("Save")
   expect totals(second)[2] == "279 m³"
+}
+
+test "a road can be shortened as far as a key stretch, but not into it" {
+  key_stretches: List<Span> = [Span { from: 960, to: 980 }, Span { from: 0, to: 10 }]
+  tab = open_project(Project { ..test_project(), key_stretches })
+  said = "The road can't end before its last key stretch does, at 0+980."
+  expect refusal(tab, "Length", "955") == said
+  tab.click("Road and gravel")
+  tab.type("Length", "980")
+  tab.click("Save")
+  expect tab.is_visible("of 980 m") and refusal(tab, "Length", "979") == said
 }

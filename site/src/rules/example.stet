@@ -1,8 +1,9 @@
-// The road that a first visit shows. Its places, readings and limits are made up.
+// The road that a first visit shows. Its places, readings, limits and prices are made up.
 import json
 import time
 import ./clauses { Clause, Comparison, Test }
 import ./gravel { Gravelling }
+import ./prices { Prices, Rate }
 import ./project { Landmark, Project, Road }
 import ./span { Meter, Span }
 import ./survey { Amount, Measure, Reading }
@@ -22,7 +23,17 @@ pub fn example_project() -> Project {
     gravelling: Gravelling {},
     readings: gravel_survey() + rut_survey() + ditch_survey(),
     clauses: example_clauses(),
+    prices: Prices { rates: Map.of(Treatment.all, work => (work, example_rate(work))), gravel: 1500 },
+    budget: 1_800_000,
   }
+}
+
+table example_rate(work: Treatment) -> Rate {
+  :light_grading => 40
+  :heavy_grading => 120
+  :new_gravel => 200
+  :ditch_cleaning => 60
+  :ditch_recutting => 250
 }
 
 fn example_clauses() -> List<Clause> {

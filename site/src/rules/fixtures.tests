@@ -1,9 +1,10 @@
-// Short ways for tests to write readings and clauses.
+// Short ways for tests to write readings, clauses and jobs.
 import time
 import ./clauses { Clause, Comparison, Test }
 import ./span { Meter, Span }
 import ./survey { Amount, Measure, Reading }
 import ./treatment { Treatment }
+import ./work_list { Item }
 
 // `day` is a day of November 2026.
 pub fn reading(measure: Measure, from: Meter, to: Meter, amount: Amount, day: Int = 1) -> Reading {
@@ -27,3 +28,19 @@ pub fn bridge(treatment: Treatment, gap: Meter) -> Clause {
 pub fn minimum(treatment: Treatment, length: Meter) -> Clause {
   Clause { treatment, effect: :minimum(length) }
 }
+
+pub fn job(treatment: Treatment, from: Meter, to: Meter) -> Item {
+  Item {
+    name: "{treatment.name} {from}",
+    treatment,
+    span: Span { from, to },
+    bridged: 0,
+    lengthened: 0,
+    partly_surveyed: 0,
+    is_short: false,
+    gravel: none,
+  }
+}
+
+// The example, as the page saved it before there were budgets.
+pub const example_before_budgets: Str = embed "example_before_budgets.json"

@@ -2,6 +2,8 @@
 import json { Json }
 import ./clauses { Clause }
 import ./gravel { Gravelling }
+import ./prices { Budget, Prices }
+import ./priority { Ranking, usual_ranking }
 import ./span { Meter, Span }
 import ./survey { Reading }
 
@@ -16,11 +18,20 @@ pub data Project {
   gravelling: Gravelling,
   readings: List<Reading>,
   clauses: List<Clause>,
+  prices: Prices = Prices {},
+  budget: Budget? = none,
+  ranking: Ranking = usual_ranking,
+  key_stretches: List<Span> = [],
 }
 
 pub Project is Json
 
 pub fn Road.span(self) -> Span { Span { from: 0, to: @length } }
+
+// What a new road starts from, which leaves out all that belongs to this one alone.
+pub fn Project.carried_over(self) -> Project {
+  Project { ..self, readings: [], budget: none, key_stretches: [] }
+}
 
 // A reading that's already there isn't added again, so it's safe to enter a survey twice.
 pub fn Project.add_reading(edit self, reading: Reading) {

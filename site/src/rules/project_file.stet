@@ -2,13 +2,14 @@
 import json
 import time
 import ./chainage
-import ./entry { Entry, Mistake }
+import ./entry { Entry, Mistake, read_span }
 import ./project { Project }
 
 pub fn write(saved: Project) -> Text { json.encode(saved) }
 
-// A file may have been edited by hand, so its readings are held to the same rules as typed ones.
-// But a year that's too early is let in, since refusing it would lock up a road that was saved so.
+// A file may have been edited by hand, so its readings and key stretches are checked like typed
+// ones. But a year that's too early is let in, since refusing it would lock up a road that was
+// saved so.
 pub fn read(text: Str, today: time.Date) -> Project fails Mistake {
   opened = json.try_decode<Project>(text)
     else fail Mistake { text: "That isn't a road saved from this page." }
@@ -16,6 +17,14 @@ pub fn read(text: Str, today: time.Date) -> Project fails Mistake {
     _ = Entry.of(reading).read_with_any_past_date(opened.road.length, today) catch mistake {
       fail Mistake {
         text: "The reading from {chainage.write_span(reading.span)} is wrong. {mistake.text}",
+      }
+    }
+  }
+
+  for stretch in opened.key_stretches {
+    _ = read_span("{stretch.from}", "{stretch.to}", opened.road.length) catch mistake {
+      fail Mistake {
+        text: "The key stretch from {chainage.write_span(stretch)} is wrong. {mistake.text}",
       }
     }
   }

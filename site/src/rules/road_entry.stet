@@ -2,7 +2,7 @@
 import ./chainage
 import ./entry { Mistake, read_place }
 import ./project { Landmark, Road, RoadLength }
-import ./span { longest_road }
+import ./span { Span, longest_road }
 import ./survey { Reading }
 
 // `landmarks` has one on each line, as in "5+400 Market".
@@ -16,10 +16,14 @@ pub fn RoadEntry.of(road: Road) -> RoadEntry {
 // Nothing on a shorter road is worth planning, and "12" was more likely meant as kilometers.
 const shortest_road = 100
 
-pub fn RoadEntry.read(self, readings: [Reading]) -> Road fails Mistake {
+pub fn RoadEntry.read(self, readings: [Reading], key_stretches: [Span]) -> Road fails Mistake {
   // Shortening a road can't drop a reading out of the plan.
   claim if succeeds {
     every reading in readings { reading.span.to <= result.length }
+  }
+
+  claim if succeeds {
+    every stretch in key_stretches { stretch.to <= result.length }
   }
 
   if @name.is_blank() { fail Mistake { text: "Give the road a name." } }
@@ -35,6 +39,12 @@ pub fn RoadEntry.read(self, readings: [Reading]) -> Road fails Mistake {
   if readings.map(reading => reading.span.to).max() is some(furthest) and furthest > length {
     fail Mistake {
       text: "The road can't end before its last reading, at {chainage.write(furthest)}.",
+    }
+  }
+
+  if key_stretches.map(stretch => stretch.to).max() is some(furthest) and furthest > length {
+    fail Mistake {
+      text: "The road can't end before its last key stretch does, at {chainage.write(furthest)}.",
     }
   }
 
