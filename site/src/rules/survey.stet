@@ -36,9 +36,11 @@ pub fn Condition.missing(self) -> List<Measure> {
 }
 
 // Thin gravel is bad, whereas ruts and blockages are bad when they're large.
-fn Reading.severity(self) -> Int {
-  if @measure == :gravel { -@amount } else { @amount }
+pub fn Measure.severity(self, amount: Amount) -> Int {
+  if self == :gravel { -amount } else { amount }
 }
+
+fn Reading.severity(self) -> Int { @measure.severity(@amount) }
 
 // A later survey replaces an earlier one. Between readings of the same day, the worse one counts.
 pub fn Reading.overrules(self, other: Reading) -> Bool {
