@@ -40,6 +40,27 @@ pub fn random_project(seed: u64, gravelling: Gravelling) -> Project {
   Project { road: Road { name: "Random road", length }, gravelling, readings, clauses }
 }
 
+// The figures are small, so that the money left often just covers a job or just fails to.
+pub fn random_priced_project(seed: u64) -> Project {
+  var rng = random.new(~seed)
+  var project = random_project(seed, Gravelling {})
+  for work in Treatment.all {
+    if rng.below(8) > 0 { project.prices.rates[work] = rng.below(4) }
+  }
+
+  if rng.below(8) > 0 { project.prices.gravel = rng.below(3) }
+  if rng.below(12) > 0 { project.budget = rng.below(project.road.length * 3) }
+  var ranking: List<Treatment> = Treatment.all
+  rng.shuffle(edit ranking)
+  project.ranking = ranking
+  for _ in 0..rng.below(4) {
+    from = rng.below(project.road.length)
+    project.key_stretches.push(random_reading(edit rng, :ruts, from, project.road.length).span)
+  }
+
+  project
+}
+
 fn pick<T: Copy + Owned>(edit rng: Rng, choices: [T]) -> T { choices[rng.below(choices.size)] }
 
 fn random_walk(edit rng: Rng, measure: Measure, length: Int) -> List<Reading> {

@@ -10,7 +10,7 @@ import ./treatment { Layer, Treatment }
 import ./work_list { Item }
 
 // The latest reading counts, and of those the worst.
-fn amount_at(readings: [Reading], measure: Measure, meter: Int) -> Int? {
+pub fn amount_at(readings: [Reading], measure: Measure, meter: Int) -> Int? {
   here = readings.filter(it => it.measure == measure and it.span.from <= meter < it.span.to)
   latest = try here.map(it => it.date).max()
   amounts = here.filter(it => it.date == latest).map(it => Int(it.amount))
