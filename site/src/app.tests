@@ -15,28 +15,28 @@ test "a first visit shows the example, planned" {
   expect totals(tab) == ["3,100 m", "1,700 m", "1,301 m³", "2,650 m", "1,400 m"]
 }
 
-test "the example's work list has each of its jobs, quantities and notes" {
+test "the example's work list has each of its jobs, quantities, notes, costs and statuses" {
   tab = open_tab("/")
   tab.resize(1280, 2000)
   expect table_rows(tab, ".work-list") == [
-    "S1|Light grading|0+300|0+900|600 m|||Bridges 80 m.",
-    "D1|Ditch cleaning|0+700|1+500|800 m|||Bridges 80 m.",
-    "S2|New gravel|0+900|1+600|700 m|539 m³|77|Bridges 90 m.",
-    "S3|Heavy grading|1+600|1+800|200 m|||Lengthened by 50 m.",
-    "S4|Light grading|1+965|2+215|250 m|||Lengthened by 170 m.",
-    "D2|Ditch cleaning|2+500|2+800|300 m|||",
-    "S5|Heavy grading|2+650|3+150|500 m|||",
-    "D3|Ditch recutting|2+800|3+300|500 m|||",
-    "S6|New gravel|3+300|3+600|300 m|196 m³|28|Lengthened by 200 m.",
-    "S7|Heavy grading|3+800|4+250|450 m|||",
-    "S8|Light grading|5+450|5+750|300 m|||",
-    "D4|Ditch cleaning|5+730|5+930|200 m|||Lengthened by 140 m.",
-    "S9|Heavy grading|6+000|6+200|200 m|||Lengthened by 100 m.",
-    "S10|New gravel|6+200|6+900|700 m|566 m³|81|Bridges 70 m.",
-    "D5|Ditch recutting|6+600|7+100|500 m|||",
-    "S11|Heavy grading|6+900|7+100|200 m|||Lengthened by 100 m.",
-    "D6|Ditch cleaning|7+100|7+450|350 m|||Bridges 100 m.",
-    "S12|Light grading|7+400|7+800|400 m|||300 m is only partly surveyed.",
+    "S1|Light grading|0+300|0+900|600 m|||Bridges 80 m.|15|24,000|Funded",
+    "D1|Ditch cleaning|0+700|1+500|800 m|||Bridges 80 m.|4|48,000|Funded",
+    "S2|New gravel|0+900|1+600|700 m|539 m³|77|Bridges 90 m.|13|948,500|Waiting",
+    "S3|Heavy grading|1+600|1+800|200 m|||Lengthened by 50 m.|9|24,000|Funded",
+    "S4|Light grading|1+965|2+215|250 m|||Lengthened by 170 m.|17|10,000|Funded",
+    "D2|Ditch cleaning|2+500|2+800|300 m||||5|18,000|Funded",
+    "S5|Heavy grading|2+650|3+150|500 m||||8|60,000|Funded",
+    "D3|Ditch recutting|2+800|3+300|500 m||||2|125,000|Funded",
+    "S6|New gravel|3+300|3+600|300 m|196 m³|28|Lengthened by 200 m.|14|354,000|Waiting",
+    "S7|Heavy grading|3+800|4+250|450 m||||7|54,000|Funded",
+    "S8|Light grading|5+450|5+750|300 m||||18|12,000|Funded",
+    "D4|Ditch cleaning|5+730|5+930|200 m|||Lengthened by 140 m.|3|12,000|Funded",
+    "S9|Heavy grading|6+000|6+200|200 m|||Lengthened by 100 m.|10|24,000|Funded",
+    "S10|New gravel|6+200|6+900|700 m|566 m³|81|Bridges 70 m.|12|989,000|Funded",
+    "D5|Ditch recutting|6+600|7+100|500 m||||1|125,000|Funded",
+    "S11|Heavy grading|6+900|7+100|200 m|||Lengthened by 100 m.|11|24,000|Funded",
+    "D6|Ditch cleaning|7+100|7+450|350 m|||Bridges 100 m.|6|21,000|Funded",
+    "S12|Light grading|7+400|7+800|400 m|||300 m is only partly surveyed.|16|16,000|Funded",
   ]
 }
 

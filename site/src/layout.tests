@@ -1,5 +1,9 @@
 import test_tabs { css, open_blank_tab, open_tab, role }
-import ./test_road { drawn, open_test_road, totals }
+import ./rules/fixtures { reading }
+import ./rules/prices { Prices, Rate }
+import ./rules/project { Project, Road }
+import ./rules/treatment { Treatment }
+import ./test_road { drawn, open_project, open_test_road, test_project, totals }
 
 with test_tabs
 
@@ -27,6 +31,33 @@ test "the work list's notes aren't cut off on a tablet or a small laptop" {
     expect tab.bounding_boxes(css(".work-list .warning"))
       .all(note => note.x + note.width <= list.x + list.width)
     expect not tab.overflows_horizontally(css(".work-list"))
+  }
+}
+
+test "the work list fits with its largest figures, on a laptop, a phone and paper" {
+  set_time_limit(120s)
+
+  (width, is_printing) = each((1280, false), (1240, false), (850, false), (360, false), (965, true))
+  tab = open_project(Project {
+    ..test_project(),
+    road: Road { name: "Dear road", length: 200_000 },
+    readings: [
+      reading(:gravel, 0, 190_000, 0), reading(:gravel, 199_000, 199_100, 0),
+      reading(:ditches, 100_000, 200_000, 100),
+    ],
+    prices: Prices { rates: Map.of(Treatment.all, work => (work, Rate(100_000))), gravel: 100_000 },
+    budget: 2_000_000_000,
+  })
+
+  tab.resize(width, 3000)
+  tab.set_printing(is_printing)
+  expect tab.is_visible("Waiting for drainage") and tab.is_visible("38,593,800,000")
+  for part in ["html", ".work-list"] { expect not tab.overflows_horizontally(css(part)) }
+  for row in 1..=3 {
+    for column in 1..=11 {
+      cell = ".work-list tbody tr:nth-child({row} of :not([aria-hidden])) > :nth-child({column})"
+      expect not tab.is_visible(css(cell)) or not tab.overflows_horizontally(css(cell))
+    }
   }
 }
 

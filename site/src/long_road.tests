@@ -68,8 +68,10 @@ test "a list too long to draw at once is whole on paper, with its unknown stretc
   tab.set_printing(true)
 
   // Each job is 20 m × 0.14 m × 5.5 m × 1.25 = 19.25 m³.
-  expect table_rows(tab, ".work-list")
-    == List.filled_by(many, i => "S{i + 1}|New gravel|{place(i, 0)}|{place(i, 20)}|20 m|20 m³|3|")
+  expect table_rows(tab, ".work-list") == List.filled_by(
+    many,
+    i => "S{i + 1}|New gravel|{place(i, 0)}|{place(i, 20)}|20 m|20 m³|3||{i + 1}||",
+  )
 
   unknown = List.filled_by(many, i => "{place(i, 90)} to {place(i + 1, 0)}")
   expect tab.texts(css(".unknown-note")) == ["Surface unknown: {unknown.join(", ")}"]

@@ -7,10 +7,14 @@
   .masthead { padding-inline: 0 }
   .plate { display: block; margin-top: 1rem; padding: 0; border: 0 }
   .lists .toolbar { margin-top: 0.5rem }
+  .work-list :is(th, td) { padding-inline: 6px; font-size: 0.85rem }
   .legend { margin-top: 0.3rem }
   .diagram > header, .legend { break-after: avoid }
   .diagram:has(.printed-strip) > .lanes { display: none }
   .block, .block i, .swatch { print-color-adjust: exact }
+
+  /* A table reaches this far past its box on each side, which would be off the sheet. */
+  .lists { padding-inline: 10px }
 
   .actions, main > .clauses, .diagram > header p, .zoom-buttons, .lane.zoom, .over-lanes, .inspector,
   .toolbar button, [role="tab"][aria-selected="false"] {

@@ -2,6 +2,7 @@
 import csv
 import fields
 import ../rules/chainage
+import ../rules/funding { Funding, Line, Status }
 import ../rules/span { Meter }
 import ../rules/treatment { Layer, Treatment }
 import ../rules/plan { Plan }
@@ -17,11 +18,19 @@ pub data JobRow {
   loads: Int?,
   additions: Text,
   warnings: Text,
+  priority: Int,
+  cost: Int?,
+  status: Status?,
 }
 
 pub JobRow is fields.Fields
 
-pub fn row(job: Item) -> JobRow {
+pub fn along_the_road(funding: Funding) -> List<JobRow> {
+  funding.lines.map(row).sorted_by(job => (job.from, Int(job.treatment.layer)))
+}
+
+fn row(line: Line) -> JobRow {
+  job = line.job
   JobRow {
     name: job.name,
     treatment: job.treatment,
@@ -32,6 +41,9 @@ pub fn row(job: Item) -> JobRow {
     loads: job.gravel?.loads,
     additions: additions(job),
     warnings: warnings(job),
+    priority: line.priority,
+    cost: line.cost,
+    status: line.status,
   }
 }
 
@@ -63,9 +75,9 @@ pub fn to_csv(rows: [JobRow], plan: Plan) -> Text {
   var sheet = csv.Writer.for_people(',')
   sheet.write_row([
     "Job", "Treatment", "From (m)", "To (m)", "Length (m)", "Loose gravel (m³)", "Loads", "Notes",
+    "Priority", "Cost (KSh)", "Status",
   ])
   for job in rows {
-    (gravel, loads) = (job.gravel.map(it => "{it}") else "", job.loads.map(it => "{it}") else "")
     notes = "{job.additions} {job.warnings}".replace(chainage.no_break_space, " ")
     sheet.write_row([
       job.name,
@@ -73,9 +85,12 @@ pub fn to_csv(rows: [JobRow], plan: Plan) -> Text {
       "{job.from}",
       "{job.to}",
       "{job.length}",
-      gravel,
-      loads,
+      digits(job.gravel),
+      digits(job.loads),
       notes.trim(),
+      "{job.priority}",
+      digits(job.cost),
+      job.status?.label else "",
     ])
   }
 
@@ -90,6 +105,9 @@ pub fn to_csv(rows: [JobRow], plan: Plan) -> Text {
         "",
         "",
         "Survey this.",
+        "",
+        "",
+        "",
       ])
     }
   }
@@ -97,3 +115,5 @@ pub fn to_csv(rows: [JobRow], plan: Plan) -> Text {
   // Without this mark, Excel misreads the "³".
   "\u{feff}{sheet.take_text()}"
 }
+
+fn digits(number: Int?) -> Text { number.map(it => "{it}") else "" }

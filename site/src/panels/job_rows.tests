@@ -1,9 +1,12 @@
-import ../rules/gravel { Gravelling }
-import ../rules/random_road { random_project }
+import ../rules/priority { most_urgent_first }
+import ../rules/random_road { random_priced_project }
+import ../rules/slow_funding { fund_slowly }
 import ../rules/slow_plan { list_slowly, unknown_slowly }
 
 test "the download has each of the slow model's jobs and unknown stretches" (seed: u64) {
-  project = random_project(seed, Gravelling {})
+  set_time_limit(120s)
+
+  project = random_priced_project(seed)
   var expected = List<Text>()
   for job in list_slowly(project) {
     (from, to) = (job.span.from, job.span.to)
@@ -19,8 +22,13 @@ test "the download has each of the slow model's jobs and unknown stretches" (see
 
   plan = Plan(project.readings, project.road.length, project.clauses)
   jobs = work_list.list(plan, project.clauses, project.gravelling)
-  rows = csv.rows(to_csv(jobs.map(row), plan), ',')[1..]
+  urgent = most_urgent_first(jobs, plan.pieces, project.ranking, project.key_stretches)
+  funded = funding.fund(urgent, project.prices, project.budget)
+  rows = csv.rows(to_csv(along_the_road(funded), plan), ',')[1..]
   expect rows.map(cells => cells[..7].join("|")) == expected
+  expect rows[..jobs.size].map(cells => cells[8..].join("|"))
+    == fund_slowly(project).map(it => "{it.priority}|{it.cost.map(n => "{n}") else ""}|{it.status}")
+  expect rows[jobs.size..].all(cells => cells[8..] == ["", "", ""])
 
   // A warning isn't lost, even if it's about one meter.
   for i, job in jobs {

@@ -10,16 +10,19 @@ import ../state/desk
 import ./job_rows { JobRow }
 
 pub view JobTable() {
-  live rows = desk.jobs.map(job_rows.row)
+  live rows = job_rows.along_the_road(desk.funding)
   live columns = [
-    column("name", "Job", sortable: false, width: 56, cell_class: "card-top"),
-    column("treatment", "Treatment", width: 148, cell_class: "card-top"),
-    column("from", "From", width: 86),
-    column("to", "To", sortable: false, width: 86),
-    column("length", "Length", width: 94),
-    column("gravel", "Gravel", width: 100, numeric: true),
-    column("loads", "Loads", sortable: false, width: 70, numeric: true),
+    column("name", "Job", sortable: false, cell_class: "card-top"),
+    column("treatment", "Treatment", cell_class: "card-top"),
+    column("from", "From"),
+    column("to", "To", sortable: false),
+    column("length", "Length"),
+    column("gravel", "Gravel", numeric: true),
+    column("loads", "Loads", sortable: false, numeric: true),
     column("warnings", "Notes", sortable: false, cell_class: "wrap"),
+    column("priority", "Priority"),
+    column("cost", "Cost (KSh)", sortable: false, numeric: true),
+    column("status", "Status", sortable: false, cell_class: "wrap"),
   ]
   live table =
     data_table.table(@rows, job => job.name, @columns, default_sort: "from", is_paged: false)
@@ -65,6 +68,11 @@ view JobCell(job: JobRow, field: Str) {
     "length" => "{chainage.write_length(job.length)}"
     "gravel" => if job.gravel is some(gravel) { "{gravel.with_commas()} m³" }
     "loads" => if job.loads is some(loads) { {loads.with_commas()} }
+    "priority" => "{job.priority}"
+    "cost" => if job.cost is some(cost) { {cost.with_commas()} }
+    "status" => if job.status is some(status) {
+      if status == :funded { {status.label} } else { <strong>{status.label}</strong> }
+    }
     else => {
       if not job.additions.is_empty() { <span class="muted">"{job.additions} "</span> }
       if not job.warnings.is_empty() { <span class="warning">{job.warnings}</span> }

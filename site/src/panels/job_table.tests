@@ -1,5 +1,5 @@
 import csv
-import test_tabs { css }
+import test_tabs { css, open_tab }
 import ../rules/clauses { Clause }
 import ../rules/fixtures { reading }
 import ../rules/project { Project }
@@ -10,12 +10,12 @@ with test_tabs
 
 test "the work list gives each job's distances, gravel and notes, along the road" {
   expect table_rows(open_test_road(), ".work-list") == [
-    "S1|New gravel|0+100|0+400|300 m|219 m³|32|Bridges 40 m.",
-    "D1|Ditch recutting|0+150|0+300|150 m|||",
-    "D2|Ditch cleaning|0+300|0+800|500 m|||Lengthened by 450 m. No room to reach its minimum.",
-    "S2|Light grading|0+470|0+570|100 m|||Lengthened by 60 m.",
-    "S3|Heavy grading|0+700|0+780|80 m|||",
-    "S4|Light grading|0+850|0+950|100 m|||Lengthened by 50 m. 50 m is only partly surveyed.",
+    "S1|New gravel|0+100|0+400|300 m|219 m³|32|Bridges 40 m.|4||",
+    "D1|Ditch recutting|0+150|0+300|150 m||||1||",
+    "D2|Ditch cleaning|0+300|0+800|500 m|||Lengthened by 450 m. No room to reach its minimum.|2||",
+    "S2|Light grading|0+470|0+570|100 m|||Lengthened by 60 m.|5||",
+    "S3|Heavy grading|0+700|0+780|80 m||||3||",
+    "S4|Light grading|0+850|0+950|100 m|||Lengthened by 50 m. 50 m is only partly surveyed.|6||",
   ]
 }
 
@@ -25,15 +25,28 @@ test "lengths sort as numbers" {
   expect tab.texts(css(".work-list td b")) == ["S3", "S2", "S4", "D1", "S1", "D2"]
 }
 
+test "priorities sort as numbers, and the download keeps its order and has plain digits" {
+  tab = open_tab("/")
+  tab.resize(1280, 2400)
+  tab.click("Priority")
+  expect tab.texts(css(".work-list td b")).join(" ")
+    == "D5 D3 D4 D1 D2 D6 S7 S5 S3 S9 S11 S10 S2 S6 S1 S12 S4 S8"
+
+  tab.click("Download the work list")
+  lines = tab.downloads()[0].text().lines()
+  expect lines[0].ends_with(",Loads,Notes,Priority,Cost (KSh),Status")
+  expect lines[3] == "S2,New gravel,900,1600,700,539,77,Bridges 90 m.,13,948500,Waiting"
+}
+
 test "the downloaded list has the same jobs, in plain meters" {
   tab = open_test_road()
   tab.click("Download the work list")
   file = tab.downloads()[0]
   rows = csv.rows(file.text(), ',')
   expect file.name == "Test road work list.csv" and rows.size == 9
-  expect rows[1].join("|") == "S1|New gravel|100|400|300|219|32|Bridges 40 m."
+  expect rows[1].join("|") == "S1|New gravel|100|400|300|219|32|Bridges 40 m.|4||"
   expect rows[3].join("|")
-    == "D2|Ditch cleaning|300|800|500|||Lengthened by 450 m. No room to reach its minimum."
+    == "D2|Ditch cleaning|300|800|500|||Lengthened by 450 m. No room to reach its minimum.|2||"
 }
 
 test "the list and its download both name the stretches that are unknown" {
@@ -42,8 +55,8 @@ test "the list and its download both name the stretches that are unknown" {
     == ["Surface unknown: 0+950 to 1+000", "Drainage unknown: 0+800 to 1+000"]
   tab.click("Download the work list")
   expect csv.rows(tab.downloads()[0].text(), ',')[7..].map(row => row.join("|")) == [
-    "|Surface unknown|950|1000|50|||Survey this.",
-    "|Drainage unknown|800|1000|200|||Survey this.",
+    "|Surface unknown|950|1000|50|||Survey this.|||",
+    "|Drainage unknown|800|1000|200|||Survey this.|||",
   ]
 }
 

@@ -23,16 +23,19 @@ pub fn example_project() -> Project {
     gravelling: Gravelling {},
     readings: gravel_survey() + rut_survey() + ditch_survey(),
     clauses: example_clauses(),
-    prices: Prices { rates: Map.of(Treatment.all, work => (work, example_rate(work))), gravel: 1500 },
+    prices: Prices {
+      rates: Map.of(Treatment.all, work => (work, example_rate(work))),
+      gravel: 1500,
+    },
     budget: 1_800_000,
   }
 }
 
 table example_rate(work: Treatment) -> Rate {
-  :light_grading => 40
-  :heavy_grading => 120
-  :new_gravel => 200
-  :ditch_cleaning => 60
+  :light_grading   => 40
+  :heavy_grading   => 120
+  :new_gravel      => 200
+  :ditch_cleaning  => 60
   :ditch_recutting => 250
 }
 

@@ -62,7 +62,8 @@ pub fn fund_slowly(project: Project) -> List<Answer> {
     left = budget - answers.filter(it => it.status == "Funded").sum(it => it.cost else 0)
     together = places.filter(i => {
       is_beside = is_drainage(jobs[i]) and share_a_meter(jobs[i].span, jobs[turn].span)
-      i == turn or (jobs[turn].treatment == :new_gravel and is_beside and answers[i].status != "Funded")
+      i == turn
+        or (jobs[turn].treatment == :new_gravel and is_beside and answers[i].status != "Funded")
     })
 
     costs = together.filter_map(i => answers[i].cost)

@@ -5,7 +5,9 @@ import time
 import extra/undo
 import ../rules/entry { Mistake }
 import ../rules/example { example_project }
+import ../rules/funding { fund }
 import ../rules/plan { Plan }
+import ../rules/priority { most_urgent_first }
 import ../rules/project { Project }
 import ../rules/work_list
 
@@ -39,6 +41,13 @@ pub live clauses = @project.clauses
 pub live gravelling = @project.gravelling
 pub live plan = Plan(@readings, @road.length, @clauses)
 pub live jobs = work_list.list(@plan, @clauses, @gravelling)
+
+pub live prices = @project.prices
+pub live budget = @project.budget
+pub live ranking = @project.ranking
+pub live key_stretches = @project.key_stretches
+live urgent_first = most_urgent_first(@jobs, @plan.pieces, @ranking, @key_stretches)
+pub live funding = fund(@urgent_first, @prices, @budget)
 
 live has_typed = @before_typing is some(before) and before != @project
 pub live can_undo = @history.can_undo() or @has_typed
