@@ -73,6 +73,9 @@ pub fn open_test_road() -> BrowserTab { open_project(test_project()) }
 // Grading, new gravel, gravel to haul, drainage and what's still to survey.
 pub fn totals(tab: BrowserTab) -> List<Text> { tab.texts(css(".totals .figure")) }
 
+// The whole plan's cost, the money funded, waiting and left, and the gravel that's funded.
+pub fn money(tab: BrowserTab) -> List<Text> { tab.texts(css(".money .figure")) }
+
 // Reads back the blocks of a lane that have a class, with their edges in thousandths of its width.
 // Those are meters when all of the test road shows.
 pub fn drawn(tab: BrowserTab, lane: Str, class: Str = "mark") -> List<Text> {

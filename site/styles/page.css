@@ -63,7 +63,7 @@ h2 { margin: 0; font-size: 1.05rem }
   background: var(--card);
 }
 
-.totals {
+.totals, .money {
   display: grid;
   grid-template-columns: repeat(auto-fit, minmax(7rem, 1fr));
   gap: 0.75rem;
@@ -72,4 +72,14 @@ h2 { margin: 0; font-size: 1.05rem }
   dt { display: flex; align-items: center; gap: 0.4rem; font-size: 0.85rem; font-weight: 500; white-space: nowrap }
   dd { margin: 0; font-size: 0.85rem }
   .figure { font-size: 1.5rem; font-weight: 650; line-height: 1.25; font-variant-numeric: tabular-nums }
+}
+
+/* These line up under the five above, unless a large sum needs more room. */
+.money {
+  display: flex;
+  flex-wrap: wrap;
+  margin-top: 0.6rem;
+
+  > div { flex: 1 1 7rem }
+  .figure { font-size: 1.15rem; white-space: nowrap }
 }

@@ -3,7 +3,10 @@
   .masthead { padding-inline: 0.75rem }
   .plate { padding-inline: 0.6rem }
   .totals { grid-template-columns: repeat(3, minmax(0, 1fr)); gap: 0.5rem; padding-inline: 0.25rem }
-  .totals dt { font-size: 0.8rem }
+  .money { gap: 0.5rem; padding-inline: 0.25rem }
+  .money > div { flex: 0 1 calc((100% - 1rem) / 3) }
+  .money .figure { font-size: 0.95rem }
+  .money .muted, :is(.totals, .money) dt { font-size: 0.8rem }
   .totals .figure { font-size: 1.25rem }
 
   /* Each lane's name goes above it, so that the road gets the whole width. */

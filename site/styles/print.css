@@ -22,7 +22,8 @@
   }
 }
 
-@media screen { .printed-strip { display: none } }
+@media screen { .price-basis, .printed-strip { display: none } }
+.price-basis { margin: 0.5rem 0 0; font-size: 0.85rem }
 
 /* Two strips fit on a sheet of A4 or Letter. */
 .printed-strip {
