@@ -17,6 +17,8 @@ const looks = {
   print: { media: "print" },
 };
 
+const treatments = ["light_grading", "heavy_grading", "new_gravel", "ditch_cleaning", "ditch_recutting"];
+
 // Both layers are unknown from 0 to 200. From 900 on, there are ruts but no gravel reading.
 const everyTone = project("Every tone", 1000, [
   reading("gravel", 200, 900, 100),
@@ -28,6 +30,9 @@ const everyTone = project("Every tone", 1000, [
   reading("ditches", 600, 800, 40),
   reading("ditches", 800, 1000, 80),
 ]);
+
+// With a budget but no rates, no job is funded.
+const noneFunded = { ...everyTone, budget: 0 };
 
 const oneUnknownMeter = project("One unknown meter", 60_000, [
   reading("ditches", 0, 10_000, 0),
@@ -85,13 +90,29 @@ async function checkTones(picture) {
   }
 
   // Every other tone is one plain color, which is its own, and is the same in the key.
-  const tones = ["sound", "light_grading", "heavy_grading", "new_gravel", "ditch_cleaning", "ditch_recutting"];
+  const tones = ["sound", ...treatments];
   const seen = [];
   for (const tone of tones) {
     const colors = (await painted(tone)).flat();
     assert(isPlain(colors), `${look}: ${tone} isn't one plain color`);
     assert(!seen.some((other) => areAlike(other, colors[0])), `${look}: ${tone} looks like another`);
     seen.push(colors[0]);
+  }
+}
+
+// The mark is black and white, and under it each job has the same plain color as in the key.
+async function checkUnfunded(picture) {
+  const { look } = picture;
+  for (const patch of await patches(picture, ".block.unfunded", { x: 2, y: 1, width: 8, height: 4 })) {
+    const grays = patch.map(gray);
+    assert(Math.max(...grays) - Math.min(...grays) >= 200, `${look}: unfunded work isn't marked`);
+  }
+
+  const body = { x: 2, y: 8, width: 8, height: 16 };
+  for (const tone of treatments) {
+    const [key] = await patches(picture, `.legend [data-tone=${tone}]`);
+    const jobs = await patches(picture, `.jobs [data-tone=${tone}]`, body);
+    assert(isPlain([...key, ...jobs.flat()]), `${look}: unfunded ${tone} has lost its color`);
   }
 }
 
@@ -108,7 +129,8 @@ async function checkOneMeter(picture) {
 await withTab(async (tab) => {
   const screen = { width: 1280, height: 1600, deviceScaleFactor: 1, mobile: false };
   await tab.send("Emulation.setDeviceMetricsOverride", screen);
-  for (const [road, check] of [[everyTone, checkTones], [oneUnknownMeter, checkOneMeter]]) {
+  const checks = [[everyTone, checkTones], [oneUnknownMeter, checkOneMeter], [noneFunded, checkUnfunded]];
+  for (const [road, check] of checks) {
     await tab.open(road);
     for (const look of Object.keys(looks)) await check(await takePicture(tab, look));
   }

@@ -70,6 +70,22 @@ test "the diagram marks what joining added, and what's only partly surveyed" {
   expect drawn(tab, ".needs.surface", class: "doubt") == ["900-950"]
 }
 
+test "with a budget, the diagram marks the jobs that wait or have no price, and changes no other way" {
+  var project = test_project()
+  project.prices.rates[:light_grading] = 40
+  project.prices.rates[:ditch_recutting] = 0
+  tab = open_project(project)
+  blocks = drawn(tab, ".jobs.surface")
+  expect tab.count(css(".unfunded")) == 0
+
+  priced = open_project(Project { ..project, budget: 4000 })
+  expect drawn(priced, ".jobs.surface", class: "unfunded").sorted()
+    == ["100-400", "700-780", "850-950"]
+  expect drawn(priced, ".jobs.drainage", class: "unfunded") == ["300-800"]
+  expect drawn(priced, ".jobs.surface") == blocks and priced.is_visible("Not funded")
+  expect priced.texts(css(".jobs b")) == ["S1", "S2", "S3", "S4", "D1", "D2"]
+}
+
 test "each reading is a bar of its height, colored by the work that it calls for" {
   tab = open_test_road()
   expect drawn(tab, ".gravel", class: "reading")

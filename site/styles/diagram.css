@@ -71,6 +71,7 @@
 
 .block.added { border-bottom: 4px solid var(--foreground); box-shadow: inset 0 -1px var(--card) }
 .block.doubt { background: var(--hatch-on-color) }
+.block.unfunded { z-index: 1; top: -2px; height: 6px; background: var(--checkers) }
 .track hr { position: absolute; inset-inline: 0; margin: 0; border: 0; border-top: 1px dashed; color: var(--foreground); opacity: 0.35 }
 
 .over-lanes { position: absolute; z-index: 3; inset: 2.6rem 0 0 var(--names); --height: 100%; cursor: crosshair; touch-action: pan-y }
@@ -122,7 +123,7 @@
   display: grid;
   grid-template-columns: minmax(0, 1.6fr) minmax(0, 1fr) minmax(0, 1fr);
   gap: 0.6rem 1rem;
-  min-height: 5.9rem;
+  min-height: 8.2rem;
   padding: 0.55rem 0.75rem;
   border-radius: 8px;
   background: var(--paper);
@@ -133,5 +134,6 @@
   dl div { display: grid; grid-template-columns: 6.1rem 1fr }
   dt, dd, p { margin: 0; font-size: inherit }
   small, p { color: var(--muted-foreground) }
+  .cost { color: inherit }
   h3 { margin: 0 0 0.15rem; font-size: 0.9rem }
 }

@@ -12,6 +12,9 @@
   --hatch-on-color: repeating-linear-gradient(135deg, #2a1c0a66 0 1.5px, transparent 1.5px 6px);
 }
 
+/* Work that isn't funded has a checkered edge, which can't be taken for hatching. */
+:root { --checkers: repeating-conic-gradient(#fff 0 25%, #000 0 50%) 0 0 / 6px 6px }
+
 [data-tone="unknown"] { --tone: var(--hatch), var(--card); --on-tone: var(--foreground) }
 
 /* A high-contrast theme would wipe out colors and hatching, and unknown road would look sound. */
@@ -29,3 +32,4 @@
 
 .swatch.added { background: linear-gradient(to top, var(--foreground) 3px, #e3902e 3px) }
 .swatch.doubt { background: var(--hatch-on-color), #f2cd68 }
+.swatch.unfunded { background: var(--checkers) repeat-x, #e3902e }

@@ -105,5 +105,6 @@ view Legend() {
     <li><i class="swatch" data-tone="unknown"></i>"Unknown"</li>
     <li><i class="swatch added"></i>"Added to join"</li>
     <li><i class="swatch doubt"></i>"Partly surveyed"</li>
+    if desk.budget is not none { <li><i class="swatch unfunded"></i>"Not funded"</li> }
   </ul>
 }

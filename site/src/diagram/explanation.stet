@@ -1,6 +1,8 @@
 // Says in words why a place gets the work that it does.
 import ../rules/clauses { Clause }
+import ../rules/funding { Line }
 import ../rules/gravel { Gravelling }
+import ../rules/shillings
 import ../rules/spot { Spot }
 import ../rules/survey { Measure }
 import ../rules/treatment { Layer, layer_of }
@@ -18,6 +20,14 @@ pub fn explain(spot: Spot, layer: Layer, clauses: [Clause], gravelling: Gravelli
   }
 
   sentences.join(" ")
+}
+
+// A job may have a cost, a status, both or neither.
+pub fn explain_money(line: Line) -> Text? {
+  var sentences = List<Text>()
+  if line.cost is some(cost) { sentences.push("Costs {shillings.write(cost)}.") }
+  if line.status is some(status) { sentences.push("{status.label}.") }
+  if sentences.is_empty() { none } else { sentences.join(" ") }
 }
 
 fn cause(spot: Spot, clauses: [Clause]) -> Text {

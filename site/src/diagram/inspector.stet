@@ -5,7 +5,7 @@ import ../rules/span { Meter }
 import ../rules/survey { Measure, Reading }
 import ../rules/treatment { Layer }
 import ../state/desk
-import ./explanation { explain }
+import ./explanation { explain, explain_money }
 import ./marks
 
 pub view Inspector(meter: Meter) {
@@ -41,17 +41,19 @@ view Finding(measure: Measure, rivals: List<Reading>) {
 view Outcome(layer: Layer, meter: Meter) {
   spot = desk.plan.spots(layer).at(meter) else return
   mark = marks.planned(spot)
-  job = desk.jobs.first_where(it => it.treatment.layer == layer and it.span.has(meter))
+  line =
+    desk.funding.lines.first_where(it => it.job.treatment.layer == layer and it.job.span.has(meter))
 
   <div class="outcome">
     <h3 class="named-tone">
       <i class="swatch" data-tone={mark.tone()}></i>
-      if job is some(found) {
-        "{found.name}: {mark.label()}"
+      if line is some(found) {
+        "{found.job.name}: {mark.label()}"
       } else {
         "{layer.label}: {mark.label()}"
       }
     </h3>
+    if line is some(found) and explain_money(found) is some(text) { <p class="cost">{text}</p> }
     <p>{explain(spot, layer, desk.clauses, desk.gravelling)}</p>
   </div>
 }

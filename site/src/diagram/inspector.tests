@@ -1,5 +1,6 @@
 import test_tabs { BrowserTab, css }
 import ../rules/clauses { Clause, Test }
+import ../rules/prices { Budget }
 import ../rules/project { Project }
 import ../test_road { open_project, open_test_road, point_at_meter, test_project }
 
@@ -75,4 +76,20 @@ test "the arrow keys step from one piece to the next, and stop at the ends" {
   expect place(tab) == ["0+540"]
   for _ in 0..12 { tab.press("left") }
   expect place(tab) == ["0+000"]
+}
+
+fn costs_at_the_second_job(budget: Budget?) -> List<Text> {
+  var project = Project { ..test_project(), budget }
+  project.prices.rates[:light_grading] = 40
+  tab = open_project(project)
+  point_at_meter(tab, 520)
+  tab.texts(css(".outcome .cost"))
+}
+
+test "a place's jobs have their costs, and with a budget their statuses" {
+  set_time_limit(120s)
+
+  expect costs_at_the_second_job(4000) == ["Costs KSh 4,000. Funded.", "Not priced."]
+  expect costs_at_the_second_job(3999) == ["Costs KSh 4,000. Waiting.", "Not priced."]
+  expect costs_at_the_second_job(none) == ["Costs KSh 4,000."]
 }

@@ -46,6 +46,9 @@ pub view JobLane(layer: Layer, frame: Span) {
   live bands = desk.plan.spots(layer).map(marks.planned).bands
   live added = desk.plan.spots(layer).spans_where(spot => spot.reason != :needed)
   live names = Map.of(desk.jobs, job => ((job.treatment.layer, job.span.from), job.name))
+  live unfunded = desk.funding.lines
+    .filter(line => line.job.treatment.layer == layer and line.status is not none and not line.is_funded())
+    .map(line => line.job.span)
 
   for band in @bands key band.span.from {
     if not band.span.overlaps(frame) { continue }
@@ -59,6 +62,7 @@ pub view JobLane(layer: Layer, frame: Span) {
   }
   <Overlay frame={frame} spans={@added} class="added"/>
   <Doubts layer={layer} frame={frame}/>
+  <Overlay frame={frame} spans={@unfunded} class="unfunded"/>
 }
 
 // Hatches the work that rests on only some of the readings.
