@@ -4,6 +4,7 @@
 @import "./styles/diagram.css";
 @import "./styles/clauses.css";
 @import "./styles/lists.css";
+@import "./styles/budget.css";
 @import "./styles/forms.css";
 @import "./styles/phone.css";
 @import "./styles/print.css";

@@ -10,7 +10,7 @@ with test_tabs
 test "on a phone, every tab fits, and the clauses are one of them" {
   tab = open_test_road()
   tab.resize(360, 740)
-  for title in ["Work list", "Readings", "Still to survey", "Clauses"] {
+  for title in ["Work list", "Budget", "Readings", "Still to survey", "Clauses"] {
     tab.click(role(:tab, title))
     expect not tab.overflows_horizontally(css("html"))
   }

@@ -21,5 +21,5 @@
 
   .inspector { grid-template-columns: repeat(2, minmax(0, 1fr)) }
   .inspector dl { grid-column: 1 / -1 }
-  .lists [role="tablist"] { gap: 0.9rem }
+  .lists [role="tablist"] { flex-wrap: wrap; gap: 0 0.9rem }
 }

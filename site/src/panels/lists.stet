@@ -1,6 +1,7 @@
 // The tabs under the diagram.
 import widgets/tabs
 import ../state/screen
+import ./budget_panel { BudgetPanel }
 import ./clause_list { ClauseList }
 import ./gap_table { GapTable }
 import ./job_table { JobTable }
@@ -8,6 +9,7 @@ import ./reading_table { ReadingTable }
 
 pub table Tab | title: Str {
   jobs        | "Work list"
+  budget      | "Budget"
   clauses     | "Clauses"
   readings    | "Readings"
   gaps        | "Still to survey"
@@ -35,6 +37,7 @@ pub view Lists() {
     <tabs.Panel id="lists">
       match @selected {
         :jobs => <JobTable/>
+        :budget => <BudgetPanel/>
         :clauses => <ClauseList/>
         :readings => <ReadingTable/>
         :gaps => <GapTable/>

@@ -13,6 +13,10 @@ pub type Cost = Int where it >= 0
 // `rates` are for a meter of road, and `gravel` is for a loose cubic meter.
 pub data Prices { rates: Map<Treatment, Rate> = Map(), gravel: Rate? = none }
 
+pub fn Prices.set_rate(edit self, work: Treatment, rate: Rate?) {
+  if rate is some(given) { @rates[work] = given } else { _ = @rates.swap_remove(work) }
+}
+
 pub fn Prices.cost(self, job: Item) -> Cost? {
   work = job.span.length() * try @rates.get(job.treatment)
   order = job.gravel else return work

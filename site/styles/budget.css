@@ -1,0 +1,13 @@
+.budget {
+  display: flex;
+  flex-wrap: wrap;
+  gap: 1.25rem 1.75rem;
+  font-size: 0.9rem;
+
+  section { flex: 1 1 13rem; display: grid; align-content: start; gap: 0.4rem }
+  section:first-child { flex-basis: 19rem }
+  p { margin: -0.2rem 0 0.1rem; font-size: 0.82rem }
+}
+
+.money-field { grid-template-columns: minmax(0, 1fr) 8.25rem; align-items: center; font-size: inherit }
+.money-field input { text-align: right; font-variant-numeric: tabular-nums }
