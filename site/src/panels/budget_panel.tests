@@ -129,3 +129,102 @@ test "two tabs keep each other's figures" {
   expect money(second)[..4] == ["KSh 937,000", "KSh 937,000", "KSh 0", "KSh 2,063,000"]
   expect money(first) == money(second)
 }
+
+fn rank_gravel_first(tab: BrowserTab) {
+  tab.click(role(:tab, "Budget"))
+  tab.press_in(css(".ranking li:nth-child(4) button"), "space")
+  for key in ["up", "up", "up", "space"] { tab.press(key) }
+}
+
+fn add_key_stretch(tab: BrowserTab, from: Str, to: Str) {
+  tab.click(role(:tab, "Budget"))
+  tab.click(role(:button, "Add a key stretch"))
+  tab.type("From", from)
+  tab.type("To", to)
+  tab.click("Save")
+}
+
+test "gravel at the top of the ranking is funded with its drainage, or waits for it" {
+  set_time_limit(120s)
+
+  tab = open_tab("/")
+  rank_gravel_first(tab)
+  enter(tab, budget, "1,114,000")
+  exact = jobs(tab)
+  expect that_are("Funded", exact) == "S10 D5" and names(exact[..4]) == "S10 S2 S6 D5"
+  expect money(tab)[3] == "KSh 0"
+
+  enter(tab, budget, "1,113,999")
+  short = jobs(tab)
+  expect that_are("Waiting for drainage", short) == "S10"
+  expect that_are("Funded", short) == "S2 D4 D1 D2 D6 S7 S4"
+  expect short.count(row => row.status == "Waiting") == 10 and money(tab)[3] == "KSh 2,499"
+
+  for _ in 0..3 { tab.click("Undo") }
+  expect names(jobs(tab)) == usual_order and tab.is_disabled("Undo")
+}
+
+test "a key stretch puts first just the jobs that share a meter with it" {
+  set_time_limit(120s)
+
+  tab = open_tab("/")
+  enter(tab, budget, "354,000")
+  add_key_stretch(tab, "3+300", "3+400")
+  touching = jobs(tab)
+  expect touching[0].name == "S6" and that_are("Funded", touching) == "S6"
+  expect money(tab)[3] == "KSh 0"
+
+  tab.click(role(:tab, "Budget"))
+  tab.click("Correct key stretch from 3+300 to 3+400")
+  tab.type("From", "3+299")
+  tab.click("Save")
+  sharing = jobs(tab)
+  expect names(sharing[..2]) == "D3 S6" and that_are("Funded", sharing) == "D3 D5 D4 D1 D2 D6"
+  expect sharing[1].status == "Waiting" and money(tab)[3] == "KSh 5,000"
+
+  tab.click(role(:tab, "Budget"))
+  tab.click("Delete key stretch from 3+299 to 3+400")
+  expect names(jobs(tab)) == usual_order
+}
+
+test "key stretches may overlap, but not run off the road" {
+  set_time_limit(120s)
+
+  tab = open_tab("/")
+  for to in ["8+401", "250 km"] {
+    add_key_stretch(tab, "8+000", to)
+    expect tab.texts(css("dialog .alert")) == ["The road ends at 8+400."]
+    tab.click("Cancel")
+  }
+
+  for from in ["8+000", "7 km", "8000"] { add_key_stretch(tab, from, "8+400") }
+  expect tab.texts(css(".key-stretches li > span")) == ["7+000 to 8+400", "8+000 to 8+400"]
+}
+
+test "a file keeps all of the tab, and a new road only the rates, price and ranking" {
+  set_time_limit(120s)
+
+  office = open_tab("/")
+  rank_gravel_first(office)
+  enter(office, budget, "354,000")
+  add_key_stretch(office, "3+299", "3+400")
+  for step in ["Road and gravel", "Save", "Project", "Save to a file"] { office.click(step) }
+
+  tab = open_tab("/", browser: "phone")
+  for step in ["Project", "Open a road"] { tab.click(step) }
+  tab.add_file("road.json", "application/json", office.downloads()[0].body)
+  tab.drop_files(css(".drop-zone"), ["road.json"])
+  expect jobs(tab) == jobs(office) and names(jobs(tab)[..3]) == "S6 D3 S10"
+  expect money(tab)[1] == "KSh 354,000"
+
+  for step in ["Project", "Start a new road"] { tab.click(step) }
+  tab.type("Name", "Ridge road")
+  tab.type("Length", "500")
+  tab.click("Start the road")
+  tab.click(role(:tab, "Budget"))
+  expect Treatment.all.map(work => tab.value("{work.label} per meter"))
+    == ["40", "120", "200", "60", "250"]
+  expect tab.value("Gravel per loose m³") == "1,500" and tab.value(budget) == ""
+  expect tab.texts(css(".ranking .named-tone"))[0] == "New gravel"
+  expect tab.count(css(".key-stretches li")) == 0
+}

@@ -41,3 +41,12 @@ pub fn Project.add_reading(edit self, reading: Reading) {
 pub fn Project.remove_reading(edit self, reading: Reading) {
   @readings.retain(other => other != reading)
 }
+
+pub fn Project.add_key_stretch(edit self, stretch: Span) {
+  if not @key_stretches.has(stretch) { @key_stretches.push(stretch) }
+  @key_stretches.sort_by(it => (it.from, it.to))
+}
+
+pub fn Project.remove_key_stretch(edit self, stretch: Span) {
+  @key_stretches.retain(other => other != stretch)
+}

@@ -33,6 +33,7 @@ table Form     | button: Str {
   next_reading | "Save and add the next"
   correction   | "Save"
   sheet        | "Add the readings"
+  key_stretch  | "Save"
 }
 
 fn fill_in(tab: BrowserTab, form: Form) {
@@ -57,6 +58,11 @@ fn fill_in(tab: BrowserTab, form: Form) {
     :correction => {
       tab.click("Correct gravel depth from 0+240 to 0+400")
       tab.type("Reading (mm)", "60")
+    }
+    :key_stretch => {
+      tab.click(role(:tab, "Budget"))
+      tab.click("Add a key stretch")
+      for (field, text) in [("From", "0"), ("To", "50")] { tab.type(field, text) }
     }
     :sheet => {
       tab.click("Import")
