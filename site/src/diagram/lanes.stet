@@ -47,7 +47,9 @@ pub view JobLane(layer: Layer, frame: Span) {
   live added = desk.plan.spots(layer).spans_where(spot => spot.reason != :needed)
   live names = Map.of(desk.jobs, job => ((job.treatment.layer, job.span.from), job.name))
   live unfunded = desk.funding.lines
-    .filter(line => line.job.treatment.layer == layer and line.status is not none and not line.is_funded())
+    .filter(
+      line => line.job.treatment.layer == layer and line.status is not none and not line.is_funded()
+    )
     .map(line => line.job.span)
 
   for band in @bands key band.span.from {

@@ -29,10 +29,16 @@ pub view KeyStretchDialog(replaces: Span?, on.close) {
     <form on.submit={save()}>
       <h2>{@title}</h2>
       <div class="fields">
-        <label>"From" <input placeholder="such as 0+250" autocomplete="off" value={edit @from}/></label>
+        <label>
+          "From" <input placeholder="such as 0+250" autocomplete="off" value={edit @from}/>
+        </label>
         <label>
           "To"
-          <input placeholder="up to {chainage.write(desk.road.length)}" autocomplete="off" value={edit @to}/>
+          <input
+            placeholder="up to {chainage.write(desk.road.length)}"
+            autocomplete="off"
+            value={edit @to}
+          />
         </label>
       </div>
       if not @mistake.is_empty() { <p class="alert danger" role="alert">{@mistake}</p> }

@@ -19,6 +19,8 @@ pub fn most_urgent_first(
   ranking: Ranking,
   key_stretches: [Span],
 ) -> List<Item> {
+  claim is_permutation(result, jobs)
+
   // Each job's readings are looked up once, and not at every comparison.
   surveyed = jobs.map(job => (job, worst_severity(job, pieces)))
   sorted = surveyed.sorted_by(

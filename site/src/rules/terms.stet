@@ -1,10 +1,12 @@
 // What the words in the promises mean. They're written out again here, and call none of the
 // planner's helpers, so that a slip in the planner can't change what's promised as well.
 import ./clauses { Clause, Test }
+import ./funding { Line }
 import ./gravel { Gravelling, Order }
 import ./span { Span }
 import ./survey { Condition, Measure }
 import ./treatment { Layer, Treatment }
+import ./work_list { Item }
 
 pub spec fn covers(span: Span, meter: Int) -> Bool { span.from <= meter and meter < span.to }
 
@@ -97,4 +99,28 @@ pub spec fn is_right_order(order: Order, gravelling: Gravelling, layers: Int) ->
   exact = layers * gravelling.width.units * (100 + gravelling.allowance)
   0 <= order.cubic_meters * 1_000_000 - exact < 1_000_000
     and 0 <= order.loads * gravelling.tipper - order.cubic_meters < gravelling.tipper
+}
+
+// The funded jobs' costs, each counted once.
+pub spec fn money_spent(lines: [Line]) -> Int {
+  lines.sum(line => if line.status == :funded { line.cost else 0 } else { 0 })
+}
+
+// The job is new gravel, and shares a meter with this drainage job, which isn't funded.
+pub spec fn waits_on(job: Item, drain: Line) -> Bool {
+  job.treatment == :new_gravel
+    and layer_treated_by(drain.job.treatment) == :drainage
+    and max(job.span.from, drain.job.span.from) < min(job.span.to, drain.job.span.to)
+    and drain.status != :funded
+}
+
+pub spec fn drainage_owed(lines: [Line], job: Item) -> Int {
+  lines.sum(drain => if waits_on(job, drain) { drain.cost else 0 } else { 0 })
+}
+
+// The job and any drainage that it waits on all have costs, and the money covers them together.
+pub spec fn could_fund(money: Int, lines: [Line], line: Line) -> Bool {
+  line.cost is some(cost)
+    and cost + drainage_owed(lines, line.job) <= money
+    and every drain in lines { drain.cost is not none or not waits_on(line.job, drain) }
 }
