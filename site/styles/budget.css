@@ -9,8 +9,8 @@
   section > p { margin: -0.2rem 0 0.1rem; font-size: 0.82rem }
 }
 
-.money-field { grid-template-columns: minmax(0, 1fr) 8.25rem; align-items: center; font-size: inherit }
-.money-field input { text-align: right; font-variant-numeric: tabular-nums }
+.money-field { display: flex; justify-content: space-between; align-items: center; font-size: inherit }
+.money-field input { flex: none; width: 8.5rem; text-align: right; font-variant-numeric: tabular-nums }
 
 .key-stretches {
   ul { margin: 0; padding: 0; list-style: none; outline: 0 }
