@@ -2,7 +2,8 @@
 
 A web page that turns overlapping survey readings of a rural gravel road into stretches of grading,
 new gravel and drainage work. It draws a strip diagram, and lists the jobs with their distances and
-gravel quantities. It has no server, and keeps one road at a time in the browser.
+gravel quantities. It prices them, and shows which the budget buys. It has no server, and keeps one
+road at a time in the browser.
 
 It's written in Stet, whose pages are experimental. It has been tried only in Chromium.
 
@@ -13,7 +14,7 @@ It's written in Stet, whose pages are experimental. It has been tried only in Ch
 
 ## Using it
 
-It opens on an example, whose road, readings and limits are made up and aren't a standard.
+It opens on an example, whose road, readings, limits and prices are made up and aren't a standard.
 
 1. Choose **Project › Start a new road**, and give its length (up to 200 km), width and gravel depth.
 2. Under **Readings**, type them in or import them from a spreadsheet. Write a distance as `2+350`,
@@ -108,7 +109,18 @@ words mean, such as "heavier", "under" and "sound", is written out apart from th
   That good readings are accepted is only tested.
 - A reading gives way only to a later one, or to one of the same day that's at least as bad.
 - Taking the missing readings can't show that a piece which was judged sound needed work.
+- No key stretch that's typed runs off the road, and no length that's typed cuts into one.
+- The printed strips follow one another from the road's start to its end, and none is over 5 km.
 - Planning the road and listing its jobs always end, and never panic.
+
+These hold for any jobs, prices and budget, in [funding.stet](site/src/rules/funding.stet).
+
+- Funded jobs never cost more than the budget, and their costs, each counted once, plus the money
+  left equal it exactly.
+- New gravel is never funded while a drainage job that shares a meter with it isn't.
+- No priced job is left waiting that the money left could fund, with any drainage that it needs.
+- Ordering and funding drop, repeat and change no job. With a budget, just the jobs with no cost are
+  "Not priced", so none of them is funded. Without one, no job has a status.
 
 The proofs stop at the lists that the page is given. They don't cover how a sheet is split into
 rows, how the page calls the rules, or anything that it draws, prints or downloads.
@@ -121,10 +133,17 @@ rows, how the page calls the rules, or anything that it draws, prints or downloa
   filled gaps of any length, or that took the gaps in another order.
 - A job's name and notes, and the rows of the download. They're compared with a slow model of the
   whole plan, on generated surveys.
+- Each job's cost and priority, that jobs are funded in that order, and which of the two kinds of
+  waiting a job gets. They're compared with a slow model too, and the owner's cases are page tests.
+  The proofs alone would allow wrong costs, or funding in another order.
 - All that the page shows: the diagram, the totals, the lists and the explanations. Page tests read
   them back against roads that were planned by hand, and the work list against the model too.
 - That unknown road is hatched and never green, and that one meter of it shows on a 60 km road.
   [test/paint.mjs](test/paint.mjs) reads the pixels in light, dark, high-contrast and print styles.
+  It also checks that an unfunded job has its checkered edge, and keeps its color.
+- That no printed strip is split between sheets, and that each job is named, on the example and a
+  20 km road, in [test/strips.mjs](test/strips.mjs). A name with no room in its job hangs below it.
+  Two such names can overlap if their jobs' middles are under about 60 m apart.
 - That a list of 150 jobs is whole on paper, though the screen draws only the rows in view.
   [test/paper.mjs](test/paper.mjs) prints it to a PDF. Stet prints up to 10,000 rows of a list.
 - That a number stays on one line with its unit, in the jobs' and the clauses' notes.
@@ -135,10 +154,11 @@ rows, how the page calls the rules, or anything that it draws, prints or downloa
 - Forms, imports, files, Undo, saving, two tabs at once, touch, and the phone and print layouts.
 
 The limits on readings and gravel, such as a depth of at most 500 mm, are checked as a saved road is
-read. Its name and landmarks aren't.
+read, and so are its prices, budget and ranking. Its name and landmarks aren't.
 
 Planning time grows with the square of the number of readings. A change took about a fifth of a
-second with 1,800 readings, 0.8 s with 6,000, 1.3 s with 9,000 and 12 s with 30,000.
+second with 1,800 readings, 0.8 s with 6,000, 1.3 s with 9,000 and 12 s with 30,000. A change to the
+budget doesn't plan the road again, and took 0.15 s with 1,000 jobs and 0.5 s with 5,000.
 
 ## The code
 
@@ -148,11 +168,11 @@ scripts in test/ are in JavaScript, since Stet's page tests can't read an elemen
 where a line breaks, print a PDF or kill the browser.
 
 The page uses Stet's look, data tables, dialogs, tabs, menus, toasts, tooltips, shortcuts, range
-slider, uploads, icons and undo. It leaves these parts:
+slider, uploads, icons and undo, and its sortable list for the ranking. It leaves these parts:
 
 - extra/zoomable enlarges a picture both ways, labels and all. The diagram stretches only along the
   road, and draws its scale again.
-- extra/sortable isn't needed, since the clauses' order has no effect.
+- extra/sortable isn't needed for the clauses, since their order has no effect.
 - extra/data_table/grid keeps each cell's edit by itself, but a reading's start and end have to be
   checked together. So a reading is corrected in a dialog.
 - extra/panes would resize the clauses' column, but a clause needs just the width that it has.
