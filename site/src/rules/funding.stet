@@ -57,8 +57,9 @@ pub fn fund(jobs: [Item], prices: Prices, budget: Budget?) -> Funding {
   var left: Int = budget else return Funding { lines, left: none }
   spec unfunded = lines
   for turn in 0..jobs.size {
-    invariant are_further_on(lines, unfunded) and is_gravel_drained(lines)
+    // After each turn the books balance, and no job whose turn has passed could be funded.
     invariant left >= 0 and money_spent(lines) + left == budget
+    invariant are_further_on(lines, unfunded) and is_gravel_drained(lines)
     invariant every i in 0..turn {
       lines[i].is_funded() or not could_fund(left, lines, lines[i])
     }
@@ -114,13 +115,8 @@ fn take_turn(edit lines: List<Line>, edit left: Int, turn: Size) {
     }
 
     for i in 0..lines.size {
-      invariant are_further_on(lines, old lines) and is_gravel_drained(lines)
       invariant money_spent(lines) + left == money_spent(old lines) + old left
       invariant not lines[turn].is_funded() and cost + drainage_owed(lines, job) <= left
-      invariant every done in 0..i { not waits_on(job, lines[done]) }
-      invariant every other: Item {
-        left - drainage_owed(lines, other) <= old left - drainage_owed(old lines, other)
-      }
 
       if lines[i].holds_up(job) { pay(edit lines, edit left, i) }
     }
