@@ -20,7 +20,8 @@ It opens on an example, whose road, readings, limits and prices are made up and 
 2. Under **Readings**, type them in or import them from a spreadsheet. Write a distance as `2+350`,
    `2350` or `2.35 km`.
 3. Build **clauses** that choose a treatment, bridge short gaps or set a minimum job. The plan
-   follows as you type, and each clause says how much road it affects.
+   follows as you type, and each clause says how much road it affects. Below them, say how short a
+   job has to be to **fold** into the one beside it.
 4. Point at the diagram, or use the arrow keys on it, to see why a place gets its work.
 5. Under **Budget**, give the rates, gravel's price and the budget, rank the treatments, and add any
    key stretches. Each job gets a priority, a cost and a status.
@@ -50,13 +51,34 @@ It opens on an example, whose road, readings, limits and prices are made up and 
 - **What happens to a job that's still short?** It grows evenly at both ends, or at one if the other
   meets unknown road, heavier work or the road's end. With no room it stays, and is marked.
 - **In what order?** Heavier work is joined first. For each treatment, gaps are bridged, jobs share
-  their minimum, short jobs grow, and gaps are bridged again.
+  their minimum, short jobs grow, and gaps are bridged again. Folding comes after all of that.
 - **How much gravel?** Each piece is topped up to the full depth, in a layer no thinner than the
   thinnest allowed. An unmeasured depth counts as none. Each job is rounded up to whole loose cubic
   meters and whole loads, and the totals add up those figures.
 - **What is kept?** Every change is saved at once, and all tabs share the one road. If another tab
   changes it while a form is open, the form warns once before it saves. What's typed in a form is
   lost at Escape or a reload. Undo keeps 100 steps, until the page is left or another tab saves.
+
+## Folding short jobs
+
+**A question for the owner: should a short job ever fold into lighter work?** The request for
+folding gives a short job its neighbor's treatment, whatever that is. So 50 m that needs new gravel,
+beside a long job of light grading, would only be graded. The brief says that joining never
+downgrades, and that rule is kept: such a fold isn't made, and the short job stays in the list.
+
+- **The figure,** "Fold in jobs shorter than … m", is a whole number from 0 to 1,000, and at 0
+  nothing is folded. It's saved and undone with the road, and a new road keeps it. The example, and
+  a road that was saved before there was folding, have 0.
+- **A job that's shorter** than the figure, and meets a heavier job of its layer end to end, becomes
+  part of that job and takes its treatment, which needs no bridging or minimum clause. One that
+  meets no job, or only lighter ones, stays. Folding never changes which meters are in a job.
+- **Between two heavier jobs** it goes to the longer, or of equal ones to the one nearer the road's
+  start. Between a heavier and a lighter one it goes to the heavier, even if that's the shorter.
+- **The shortest job that can be folded goes first,** or of equal ones the nearest to the start. Jobs
+  of one treatment that then meet become one, and later folds go by the new lengths and neighbors.
+  So a job that had to stay is folded after all if heavier work comes to meet it.
+- **A folded meter** counts once, and no longer as bridged or lengthened. The diagram marks it as
+  added to join. Names, warnings, gravel, costs, priorities and funding all follow the folded jobs.
 
 ## Costs and the budget
 
