@@ -40,6 +40,7 @@ fn cause(spot: Spot, clauses: [Clause]) -> Text {
   match spot.reason {
     :bridged => "This bridges a gap. By itself it {alone}."
     :lengthened => "This lengthens a short job. By itself it {alone}."
+    :folded => "This was folded in from a short job. By itself it {alone}."
     :needed => {
       deciding = clauses.find_where(
         clause => clause.treatment == spot.work and clause.asks_for_work(spot.condition)

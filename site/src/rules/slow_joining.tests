@@ -74,3 +74,32 @@ pub fn lengthen_slowly(road: [u8], letter: u8, length: Int) -> List<u8> {
 
   grown
 }
+
+// The meters of the job that a meter is in, of which there are none if it's in no job.
+fn job_at(road: [u8], meter: Int) -> List<Int> {
+  letter = road.get(meter) else return []
+  if letter is '.' | '?' { return [] }
+  var from = meter, to = meter
+  while road.get(from - 1) == letter { from -= 1 }
+  while road.get(to) == letter { to += 1 }
+  List.filled_by(to - from, offset => from + offset)
+}
+
+// Makes the first fold that there is to make, and then starts over.
+pub fn fold_slowly(road: [u8], limit: Int) -> List<u8> {
+  for length in 1..min(limit, road.size) {
+    for from in 0..road.size {
+      job = job_at(road, from)
+      if job.size != length or job[0] != from { continue }
+
+      neighbors = [job_at(road, from - 1), job_at(road, from + length)]
+        .filter(other => other.any(meter => rank(road[meter]) > rank(road[from])))
+      longest = neighbors.sorted_by(other => (-other.size, other[0])).first() else continue
+      var folded: List<u8> = road
+      folded[from..from + length].fill(road[longest[0]])
+      return fold_slowly(folded, limit)
+    }
+  }
+
+  road
+}

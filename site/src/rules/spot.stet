@@ -5,7 +5,7 @@ import ./terms { joins }
 import ./treatment { Layer, Treatment, weight_of }
 
 // Why a place gets the work that it does.
-pub type Reason = needed | bridged | lengthened
+pub type Reason = needed | bridged | lengthened | folded
 
 // Other files can't write these fields, so no way of joining stretches can break the claims.
 pub type Spot {

@@ -53,6 +53,22 @@ pub fn Strip.extend(edit self, to: Meter, value: T) {
   @length = to
 }
 
+// Gives one band another value, which makes it one with any neighbor that has the same.
+pub fn Strip.set_band(edit self, index: Int, value: T) {
+  require 0 <= index < @bands.size
+
+  first = if index > 0 and @bands[index - 1].value == value { index - 1 } else { index }
+  last = if index + 1 < @bands.size and @bands[index + 1].value == value {
+    index + 1
+  } else {
+    index
+  }
+
+  span = Span { from: @bands[first].span.from, to: @bands[last].span.to }
+  @bands.remove_range(first, last)
+  @bands[first] = Band { span, value }
+}
+
 // Converts each meter's value. Neighbors that come out the same become one band.
 pub fn Strip.map<T, R: Equal + Copy + Owned>(self, convert: pure fn(T) -> R) -> Strip<R> {
   claim result.length == @length

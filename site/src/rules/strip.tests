@@ -23,6 +23,19 @@ test "mapping joins the bands that become equal" {
     == "a 0-3, c 3-4"
 }
 
+test "a band that's given its neighbors' value becomes one with them" {
+  (index, letter, expected) = each(
+    (1, 'a', "a 0-4, c 4-5"),
+    (0, 'b', "b 0-3, a 3-4, c 4-5"),
+    (3, 'a', "a 0-1, b 1-3, a 3-5"),
+    (1, 'x', "a 0-1, x 1-3, a 3-4, c 4-5"),
+  )
+
+  var strip = strip_of("abbac")
+  strip.set_band(index, letter)
+  expect describe(strip) == expected
+}
+
 test "repainting cuts bands at the ends of spans that overlap or run off the road" {
   spans = [Span { from: 7, to: 20 }, Span { from: 1, to: 3 }, Span { from: 2, to: 5 }]
   expect describe(strip_of("aaaabbbbb").repaint(spans, _ => 'x')) == "a 0-1, x 1-5, b 5-7, x 7-9"
