@@ -57,6 +57,10 @@ fn additions(job: Item) -> Text {
     notes.push("Lengthened by {chainage.write_unbroken(job.lengthened)}.")
   }
 
+  if job.folded > 0 {
+    notes.push("Folds in {chainage.write_unbroken(job.folded)}.")
+  }
+
   notes.join(" ")
 }
 

@@ -20,7 +20,7 @@ test "the download has each of the slow model's jobs and unknown stretches" (see
     }
   }
 
-  plan = Plan(project.readings, project.road.length, project.clauses)
+  plan = Plan(project.readings, project.road.length, project.clauses, project.fold_limit)
   jobs = work_list.list(plan, project.clauses, project.gravelling)
   urgent = most_urgent_first(jobs, plan.pieces, project.ranking, project.key_stretches)
   funded = funding.fund(urgent, project.prices, project.budget)
@@ -34,6 +34,7 @@ test "the download has each of the slow model's jobs and unknown stretches" (see
   for i, job in jobs {
     expect rows[i][7].contains("only partly surveyed") == (job.partly_surveyed > 0)
     expect rows[i][7].contains("No room") == job.is_short
+    expect rows[i][7].contains("Folds in {job.folded} m.") == (job.folded > 0)
   }
 
   // The page's no-break spaces stay on the page.

@@ -36,6 +36,7 @@ pub fn job(treatment: Treatment, from: Meter, to: Meter) -> Item {
     span: Span { from, to },
     bridged: 0,
     lengthened: 0,
+    folded: 0,
     partly_surveyed: 0,
     is_short: false,
     gravel: none,

@@ -33,7 +33,7 @@ test "priorities, costs and statuses are those of the slow model" (seed: u64) {
   set_time_limit(120s)
 
   project = random_priced_project(seed)
-  plan = Plan(project.readings, project.road.length, project.clauses)
+  plan = Plan(project.readings, project.road.length, project.clauses, project.fold_limit)
   jobs = work_list.list(plan, project.clauses, project.gravelling)
   urgent = most_urgent_first(jobs, plan.pieces, project.ranking, project.key_stretches)
   answers = fund(urgent, project.prices, project.budget).lines.map(it => Answer {

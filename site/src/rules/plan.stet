@@ -1,5 +1,7 @@
-// The whole of planning: cut the road, apply the clauses, join the pieces and list the jobs.
+// The whole of planning: cut the road, apply the clauses, join the pieces, fold in the short jobs
+// and list the jobs.
 import ./clauses { Clause }
+import ./folding { FoldLimit, fold_short_jobs }
 import ./joining
 import ./span { Meter, Span }
 import ./spot { Spot }
@@ -14,7 +16,12 @@ pub type Plan { pub readonly pieces: Strip<Condition>, surface: Strip<Spot>, dra
   claim every meter in 0..@surface.length { @surface.at(meter)?.work?.layer != :drainage }
   claim every meter in 0..@drainage.length { @drainage.at(meter)?.work?.layer != :surface }
 
-pub fn Plan.new(readings: [Reading], length: Meter, clauses: [Clause]) -> Plan {
+pub fn Plan.new(
+  readings: [Reading],
+  length: Meter,
+  clauses: [Clause],
+  fold_limit: FoldLimit,
+) -> Plan {
   claim never panics
   claim terminates
   claim every layer: Layer { result.spots(layer).length == length }
@@ -32,12 +39,17 @@ pub fn Plan.new(readings: [Reading], length: Meter, clauses: [Clause]) -> Plan {
   pieces = survey.cut(readings, length)
   Plan {
     pieces,
-    surface: plan_layer(pieces, clauses, :surface),
-    drainage: plan_layer(pieces, clauses, :drainage),
+    surface: plan_layer(pieces, clauses, fold_limit, :surface),
+    drainage: plan_layer(pieces, clauses, fold_limit, :drainage),
   }
 }
 
-fn plan_layer(pieces: Strip<Condition>, clauses: [Clause], layer: Layer) -> Strip<Spot> {
+fn plan_layer(
+  pieces: Strip<Condition>,
+  clauses: [Clause],
+  fold_limit: FoldLimit,
+  layer: Layer,
+) -> Strip<Spot> {
   claim result.length == pieces.length
   claim every meter in 0..pieces.length {
     result.at(meter) is some(spot)
@@ -45,7 +57,8 @@ fn plan_layer(pieces: Strip<Condition>, clauses: [Clause], layer: Layer) -> Stri
       and spot.follows(clauses, layer, condition)
   }
 
-  joining.join(pieces.map(condition => Spot(clauses, layer, condition)), clauses, layer)
+  joined = joining.join(pieces.map(condition => Spot(clauses, layer, condition)), clauses, layer)
+  fold_short_jobs(joined, layer, fold_limit)
 }
 
 pub fn Plan.spots(self, layer: Layer) -> read Strip<Spot> {

@@ -23,13 +23,13 @@ test "overlapping readings become a few jobs on each layer" {
     minimum(:ditch_cleaning, 500),
   ]
 
-  plan = Plan(readings, 1000, clauses)
+  plan = Plan(readings, 1000, clauses, 0)
   expect describe(plan.jobs(:surface)) == ["New gravel 100-400", "Light grading 400-600"]
   expect describe(plan.jobs(:drainage)) == ["Ditch cleaning 150-300"]
   expect plan.unknown(:surface) == [Span { from: 900, to: 1000 }]
 }
 
 test "a road with no readings has no jobs" {
-  plan = Plan([], 1000, [choose(:new_gravel, :gravel, :under, 500), minimum(:new_gravel, 100)])
+  plan = Plan([], 1000, [choose(:new_gravel, :gravel, :under, 500), minimum(:new_gravel, 100)], 0)
   expect Layer.all.all(layer => plan.jobs(layer).is_empty())
 }

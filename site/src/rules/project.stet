@@ -1,6 +1,7 @@
 // Everything that a supervisor enters for one road. This is what's saved.
 import json { Json }
 import ./clauses { Clause }
+import ./folding { FoldLimit }
 import ./gravel { Gravelling }
 import ./prices { Budget, Prices }
 import ./priority { Ranking, usual_ranking }
@@ -18,6 +19,7 @@ pub data Project {
   gravelling: Gravelling,
   readings: List<Reading>,
   clauses: List<Clause>,
+  fold_limit: FoldLimit = 0,
   prices: Prices = Prices {},
   budget: Budget? = none,
   ranking: Ranking = usual_ranking,

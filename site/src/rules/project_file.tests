@@ -15,7 +15,7 @@ fn mistake(text: Str) -> Text {
 test "an older road opens with blank figures, the usual ranking and no key stretches" {
   opened = open(example_before_budgets)
   expect opened == Project { ..example_project(), prices: Prices {}, budget: none }
-  expect opened.key_stretches.is_empty()
+  expect opened.key_stretches.is_empty() and opened.fold_limit == 0
   expect opened.ranking.map(it => it.name).join(" ")
     == "ditch_recutting ditch_cleaning heavy_grading new_gravel light_grading"
 }
@@ -30,6 +30,8 @@ test "a file's key stretch may reach the road's end, and no further" {
 test "a file with a figure out of range, or a ranking that repeats or lacks a treatment, is refused" {
   for (good, bad) in [
     (`"budget":1800000`, `"budget":2000000001`),
+    (`"fold_limit":0`, `"fold_limit":1001`),
+    (`"fold_limit":0`, `"fold_limit":-1`),
     (`"gravel":1500`, `"gravel":-1`),
     (`"new_gravel",200`, `"new_gravel",100001`),
     (`["ditch_recutting",`, `["new_gravel",`),

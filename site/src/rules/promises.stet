@@ -2,6 +2,7 @@
 // that comes out. Each is proved for every road, every set of clauses and every meter, and is
 // worded in the terms of terms.stet.
 import ./clauses { Clause }
+import ./folding { FoldLimit }
 import ./gravel { Gravelling }
 import ./plan { Plan }
 import ./span { Meter }
@@ -18,10 +19,11 @@ pub proof fn one_treatment_a_meter(
   readings: [Reading],
   length: Meter,
   clauses: [Clause],
+  fold_limit: FoldLimit,
   gravelling: Gravelling,
   meter: Int,
 ) {
-  spec jobs = work_list.list(Plan(readings, length, clauses), clauses, gravelling)
+  spec jobs = work_list.list(Plan(readings, length, clauses, fold_limit), clauses, gravelling)
 
   claim every i, a in jobs {
     every j, b in jobs {
@@ -37,6 +39,7 @@ pub proof fn never_downgraded(
   readings: [Reading],
   length: Meter,
   clauses: [Clause],
+  fold_limit: FoldLimit,
   gravelling: Gravelling,
   clause: Clause,
   meter: Int,
@@ -45,7 +48,7 @@ pub proof fn never_downgraded(
   require clauses.has(clause) and calls_for_work(clause, condition_at(readings, meter))
 
   spec needed = clause.treatment
-  spec plan = Plan(readings, length, clauses)
+  spec plan = Plan(readings, length, clauses, fold_limit)
 
   claim any job in work_list.list(plan, clauses, gravelling) {
     covers(job.span, meter) and is_as_good(job.treatment, needed)
@@ -61,11 +64,12 @@ pub proof fn no_work_unasked(
   readings: [Reading],
   length: Meter,
   clauses: [Clause],
+  fold_limit: FoldLimit,
   gravelling: Gravelling,
   job: Item,
   meter: Int,
 ) {
-  require work_list.list(Plan(readings, length, clauses), clauses, gravelling).has(job)
+  require work_list.list(Plan(readings, length, clauses, fold_limit), clauses, gravelling).has(job)
   require covers(job.span, meter)
 
   claim meter < length
@@ -75,7 +79,8 @@ pub proof fn no_work_unasked(
         and calls_for_work(clause, condition_at(readings, meter)))
   }
 
-  prove Plan(readings, length, clauses).spots(job.treatment.layer).at(meter)?.work == job.treatment
+  prove Plan(readings, length, clauses, fold_limit).spots(job.treatment.layer).at(meter)?.work
+    == job.treatment
 }
 
 // A meter with no readings is unknown on both layers, and is in no job.
@@ -83,6 +88,7 @@ pub proof fn unsurveyed_is_unknown(
   readings: [Reading],
   length: Meter,
   clauses: [Clause],
+  fold_limit: FoldLimit,
   gravelling: Gravelling,
   layer: Layer,
   meter: Int,
@@ -90,7 +96,7 @@ pub proof fn unsurveyed_is_unknown(
   require 0 <= meter < length
   require every reading in readings { not covers(reading.span, meter) }
 
-  spec plan = Plan(readings, length, clauses)
+  spec plan = Plan(readings, length, clauses, fold_limit)
 
   claim plan.spots(layer).at(meter) is some(spot) and spot.verdict.is_unknown()
   claim any stretch in plan.unknown(layer) { covers(stretch, meter) }
@@ -102,13 +108,14 @@ pub proof fn what_is_left_out_is_sound(
   readings: [Reading],
   length: Meter,
   clauses: [Clause],
+  fold_limit: FoldLimit,
   gravelling: Gravelling,
   layer: Layer,
   meter: Int,
 ) {
   require 0 <= meter < length
 
-  spec plan = Plan(readings, length, clauses)
+  spec plan = Plan(readings, length, clauses, fold_limit)
 
   claim is_sound(clauses, layer, condition_at(readings, meter))
     or plan.unknown(layer).any(stretch => covers(stretch, meter))
@@ -121,11 +128,12 @@ pub proof fn unknown_is_listed(
   readings: [Reading],
   length: Meter,
   clauses: [Clause],
+  fold_limit: FoldLimit,
   layer: Layer,
   meter: Int,
 ) {
   spec condition = condition_at(readings, meter)
-  spec is_listed = any stretch in Plan(readings, length, clauses).unknown(layer) {
+  spec is_listed = any stretch in Plan(readings, length, clauses, fold_limit).unknown(layer) {
     covers(stretch, meter)
   }
 
@@ -140,6 +148,7 @@ pub proof fn sound_was_surveyed(
   readings: [Reading],
   length: Meter,
   clauses: [Clause],
+  fold_limit: FoldLimit,
   measure: survey.Measure,
   meter: Int,
 ) {
@@ -147,7 +156,7 @@ pub proof fn sound_was_surveyed(
     not (reading.measure == measure and covers(reading.span, meter))
   }
 
-  claim if Plan(readings, length, clauses).spots(layer_measured_by(measure)).at(meter)
+  claim if Plan(readings, length, clauses, fold_limit).spots(layer_measured_by(measure)).at(meter)
       is some(spot) {
     not spot.verdict.is_surveyed and not spot.verdict.is_sound()
   }
@@ -175,10 +184,11 @@ pub proof fn gravel_is_enough(
   readings: [Reading],
   length: Meter,
   clauses: [Clause],
+  fold_limit: FoldLimit,
   gravelling: Gravelling,
   job: Item,
 ) {
-  require work_list.list(Plan(readings, length, clauses), clauses, gravelling).has(job)
+  require work_list.list(Plan(readings, length, clauses, fold_limit), clauses, gravelling).has(job)
 
   spec meters = range_list(job.span.from, job.span.to)
   spec layers = meters.sum(meter => layer_needed(gravelling, condition_at(readings, meter)))
@@ -186,7 +196,7 @@ pub proof fn gravel_is_enough(
   claim (job.gravel is not none) == (job.treatment == :new_gravel)
   claim if job.gravel is some(order) { is_right_order(order, gravelling, layers) }
 
-  spec plan = Plan(readings, length, clauses)
+  spec plan = Plan(readings, length, clauses, fold_limit)
   prove job.is_ordered_for(plan, gravelling)
 
   // The job's last meter has work, so all of the job is on the road.

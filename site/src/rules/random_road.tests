@@ -40,10 +40,15 @@ pub fn random_project(seed: u64, gravelling: Gravelling) -> Project {
   Project { road: Road { name: "Random road", length }, gravelling, readings, clauses }
 }
 
+// The figure is about as long as the generated jobs are, and is sometimes 0.
+pub fn with_folding(project: Project, seed: u64) -> Project {
+  Project { ..project, fold_limit: Int(seed % 24) }
+}
+
 // The figures are small, so that the money left often just covers a job or just fails to.
 pub fn random_priced_project(seed: u64) -> Project {
   var rng = random.new(~seed)
-  var project = random_project(seed, Gravelling {})
+  var project = with_folding(random_project(seed, Gravelling {}), seed)
   for work in Treatment.all {
     if rng.below(8) > 0 { project.prices.rates[work] = rng.below(4) }
   }

@@ -92,8 +92,9 @@ pub fn fold_slowly(road: [u8], limit: Int) -> List<u8> {
       job = job_at(road, from)
       if job.size != length or job[0] != from { continue }
 
-      neighbors = [job_at(road, from - 1), job_at(road, from + length)]
-        .filter(other => other.any(meter => rank(road[meter]) > rank(road[from])))
+      neighbors = [job_at(road, from - 1), job_at(road, from + length)].filter(
+        other => other.any(meter => rank(road[meter]) > rank(road[from]))
+      )
       longest = neighbors.sorted_by(other => (-other.size, other[0])).first() else continue
       var folded: List<u8> = road
       folded[from..from + length].fill(road[longest[0]])

@@ -3,7 +3,9 @@
 import ./clauses { Clause, Test }
 import ./gravel { Gravelling, Order }
 import ./project { Project }
-import ./slow_joining { bridge_slowly, heaviest_first, lengthen_slowly, letter_for, share_slowly }
+import ./slow_joining {
+  bridge_slowly, fold_slowly, heaviest_first, lengthen_slowly, letter_for, share_slowly,
+}
 import ./span { Span }
 import ./survey { Measure, Reading }
 import ./treatment { Layer, Treatment }
@@ -103,17 +105,20 @@ fn order_for(project: Project, meters: [Int]) -> Order {
 pub fn list_slowly(project: Project) -> List<Item> {
   var items = List<Item>()
   for (layer, initial) in [(Layer.surface, "S"), (Layer.drainage, "D")] {
-    (road, added_by) = joined(project, layer)
+    (unfolded, added_by) = joined(project, layer)
+    road = fold_slowly(unfolded, project.fold_limit)
     jobs = heaviest_first(layer)
       .flat_map(work => runs_of(road, letter_for(work)).map(run => (work, run)))
     for i, (treatment, span) in jobs.sorted_by(((_, run)) => run.from) {
       meters = List.filled_by(span.to - span.from, offset => span.from + offset)
+      own = meters.filter(meter => road[meter] == unfolded[meter])
       items.push(Item {
         name: "{initial}{i + 1}",
         treatment,
         span,
-        bridged: meters.count(meter => added_by[meter] == :bridge),
-        lengthened: meters.count(meter => added_by[meter] is some(:share | :lengthen)),
+        bridged: own.count(meter => added_by[meter] == :bridge),
+        lengthened: own.count(meter => added_by[meter] is some(:share | :lengthen)),
+        folded: meters.size - own.size,
         partly_surveyed: meters.count(meter => not is_surveyed(project, layer, meter)),
         is_short: meters.size < lengths_for(project.clauses, treatment).1,
         gravel: if treatment == :new_gravel { order_for(project, meters) } else { none },

@@ -6,14 +6,16 @@ import ./span { Span }
 import ./treatment { Layer, Treatment }
 
 // The surface's jobs are named S1, S2 and so on along the road, and the drainage's D1, D2.
-// `bridged` and `lengthened` are the meters that joining added, and `partly_surveyed` those where a
-// missing reading may call for more. A job that `is_short` had no room to reach its minimum.
+// `bridged`, `lengthened` and `folded` are the meters that joining added, and `partly_surveyed`
+// those where a missing reading may call for more. A job that `is_short` had no room to reach its
+// minimum.
 pub data Item {
   key name: Text,
   treatment: Treatment,
   span: Span,
   bridged: Int,
   lengthened: Int,
+  folded: Int,
   partly_surveyed: Int,
   is_short: Bool,
   gravel: Order?,
@@ -80,6 +82,7 @@ fn item(name: Str, job: Job, plan: Plan, clauses: [Clause], gravelling: Gravelli
     span: job.span,
     bridged: spots.meters_where(spot => spot.reason == :bridged, within: job.span),
     lengthened: spots.meters_where(spot => spot.reason == :lengthened, within: job.span),
+    folded: spots.meters_where(spot => spot.reason == :folded, within: job.span),
     partly_surveyed: spots.meters_where(spot => not spot.verdict.is_surveyed, within: job.span),
     is_short: job.span.length() < minimum_length(clauses, job.treatment),
     gravel: if job.treatment == :new_gravel {

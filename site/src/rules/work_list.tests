@@ -1,5 +1,6 @@
 import ./fixtures { bridge, choose, minimum, reading }
-import ./random_road { random_project }
+import ./project { Project }
+import ./random_road { random_project, with_folding }
 import ./slow_plan { list_slowly, unknown_slowly }
 
 fn items() -> List<Item> {
@@ -20,7 +21,7 @@ fn items() -> List<Item> {
     minimum(:ditch_cleaning, 100),
   ]
 
-  list(Plan(readings, 1000, clauses), clauses, Gravelling { width: 5.0, allowance: 0 })
+  list(Plan(readings, 1000, clauses, 0), clauses, Gravelling { width: 5.0, allowance: 0 })
 }
 
 test "jobs are named by layer, and listed along the road" {
@@ -40,14 +41,20 @@ test "only new gravel has a quantity, and the total adds up the list" {
   expect total_length(items()) == 470
 }
 
+fn with_and_without_folding(seed: u64, gravelling: Gravelling) -> List<Project> {
+  project = random_project(seed, gravelling)
+  [project, with_folding(project, seed)]
+}
+
 test "the list and the unknown stretches agree with the slow model" (
   seed: u64,
   gravelling: Gravelling,
 ) {
-  project = random_project(seed, gravelling)
-  plan = Plan(project.readings, project.road.length, project.clauses)
-  expect list(plan, project.clauses, gravelling) == list_slowly(project)
-  for layer in Layer.all { expect plan.unknown(layer) == unknown_slowly(project, layer) }
+  for project in with_and_without_folding(seed, gravelling) {
+    plan = Plan(project.readings, project.road.length, project.clauses, project.fold_limit)
+    expect list(plan, project.clauses, gravelling) == list_slowly(project)
+    for layer in Layer.all { expect plan.unknown(layer) == unknown_slowly(project, layer) }
+  }
 }
 
 test "the generated roads have every kind of job and note" {
@@ -61,13 +68,23 @@ test "the generated roads have every kind of job and note" {
   }
 }
 
+test "the generated roads fold jobs into each treatment that has a lighter one" {
+  jobs = List
+    .filled_by(100, seed => with_folding(random_project(u64(seed), Gravelling {}), u64(seed)))
+    .flat_map(list_slowly)
+  for treatment in Treatment.all {
+    expect jobs.any(it => it.treatment == treatment and it.folded > 0) == (treatment.weight > 1)
+  }
+}
+
 test "a job is left short only between unknown road, heavier work or the road's ends" (seed: u64) {
-  project = random_project(seed, Gravelling {})
-  plan = Plan(project.readings, project.road.length, project.clauses)
-  for job in list(plan, project.clauses, Gravelling {}).filter(it => it.is_short) {
-    for beside in [job.span.from - 1, job.span.to] {
-      spot = plan.spots(job.treatment.layer).at(beside) else continue
-      expect spot.verdict.is_unknown() or (spot.work?.weight else 0) > job.treatment.weight
+  for project in with_and_without_folding(seed, Gravelling {}) {
+    plan = Plan(project.readings, project.road.length, project.clauses, project.fold_limit)
+    for job in list(plan, project.clauses, Gravelling {}).filter(it => it.is_short) {
+      for beside in [job.span.from - 1, job.span.to] {
+        spot = plan.spots(job.treatment.layer).at(beside) else continue
+        expect spot.verdict.is_unknown() or (spot.work?.weight else 0) > job.treatment.weight
+      }
     }
   }
 }

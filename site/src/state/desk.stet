@@ -38,8 +38,9 @@ pub live is_unreadable =
 pub live road = @project.road
 pub live readings = @project.readings
 pub live clauses = @project.clauses
+pub live fold_limit = @project.fold_limit
 pub live gravelling = @project.gravelling
-pub live plan = Plan(@readings, @road.length, @clauses)
+pub live plan = Plan(@readings, @road.length, @clauses, @fold_limit)
 pub live jobs = work_list.list(@plan, @clauses, @gravelling)
 
 pub live prices = @project.prices
