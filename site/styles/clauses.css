@@ -5,12 +5,13 @@
   gap: 1.1rem;
 
   section { display: grid; grid-template-columns: minmax(0, 1fr); align-content: start; gap: 0.35rem }
+  section > section { margin-top: 0.75rem }
   section > p { margin: -0.25rem 0 0.1rem; font-size: 0.82rem }
   section > button { justify-self: start; color: var(--primary-text) }
   ul { display: grid; grid-template-columns: minmax(0, 1fr); gap: 0.4rem; margin: 0; padding: 0; list-style: none; outline: 0 }
 }
 
-.clause {
+.clause, .folding {
   display: grid;
   grid-template-columns: minmax(0, 1fr);
   gap: 0.2rem;
@@ -25,7 +26,7 @@
   &.off { border-style: dashed; background: none; color: var(--muted-foreground) }
   &.off .clause-number { background: var(--muted); color: inherit }
   .line { display: flex; align-items: center; gap: 0.25rem }
-  .line.length { padding-left: 1.85rem }
+  &.clause .line.length { padding-left: 1.85rem }
   .line > button { flex: none; color: var(--muted-foreground) }
 
   select, .amount {
@@ -50,7 +51,8 @@
   select.treatment:hover { border-color: var(--input) }
   .amount { flex: none; width: 2.6rem; text-align: right }
   .length .amount { width: 3.8rem }
-  .effect { margin: 0 0 0 1.85rem; color: var(--muted-foreground); font-size: 0.78rem; line-height: 1.3 }
+  p { margin: 0; color: var(--muted-foreground); font-size: 0.78rem; line-height: 1.3 }
+  .effect { margin-left: 1.85rem }
   .joiner { flex: none; width: 1.6rem; text-align: center }
   .unit { flex: none; width: 1.45rem }
 }

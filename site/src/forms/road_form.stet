@@ -33,7 +33,7 @@ pub view RoadDialog(is_new: Bool, on.close) {
       <h2>{@title}</h2>
       if is_new {
         <p class="muted">
-          "This keeps your clauses, rates, gravel price and ranking, and replaces “{desk.road.name}” and its readings, budget and key stretches. To keep those too, save them to a file first."
+          "This keeps your clauses, folding figure, rates, gravel price and ranking, and replaces “{desk.road.name}” and its readings, budget and key stretches. To keep those too, save them to a file first."
         </p>
       }
       <div class="fields">

@@ -1,10 +1,11 @@
-// The clauses, under a heading for each kind.
+// The clauses, under a heading for each kind, and then the figure for folding.
 import icons { Icon }
 import ../rules/clauses { Clause }
 import ../state/desk
 import ../state/spotlight
 import ./clause_card { ClauseCard }
 import ./clause_kinds { Kind, kind_of, new_clause }
+import ./folding_panel { Folding }
 
 pub view ClauseList() {
   <section class="clauses" aria-label="Clauses">
@@ -30,6 +31,7 @@ pub view ClauseList() {
         <button class="small ghost" on.click={add(kind)}>
           <Icon name={icons.plus}/>{kind.adding}
         </button>
+        if kind == :minimum { <Folding/> }
       </section>
     }
   </section>

@@ -6,8 +6,9 @@ import ../state/desk
 // `before` is the number that the clause goes back to while the text isn't a valid one.
 data Edit { text: Text, before: Int }
 
-// The up and down arrows change the number by `step`.
-pub view NumberField(label: Str, number: Int, limit: Int, step: Int, on.change: Int) {
+// The up and down arrows change the number by `step`. A refusal calls the field by its label,
+// unless it has a `name` that reads better in a sentence.
+pub view NumberField(label: Str, number: Int, limit: Int, step: Int, on.change: Int, name: Str? = none) {
   var editing: Edit? = none
 
   fn take_text(text: Str) {
@@ -19,7 +20,7 @@ pub view NumberField(label: Str, number: Int, limit: Int, step: Int, on.change: 
   fn finish() {
     if @editing is some(left) and read(left.text, limit) is none {
       toasts.show(
-        "{label} has to be a whole number, from 0 to {limit.with_commas()}.",
+        "{name else label} has to be a whole number, from 0 to {limit.with_commas()}.",
         kind: :warning,
       )
     }

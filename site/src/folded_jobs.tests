@@ -1,0 +1,217 @@
+// The owner's cases of short jobs that are folded in, read back from the page.
+import csv
+import test_tabs { BrowserTab, css, open_tab }
+import time
+import ./rules/example { example_project }
+import ./rules/fixtures { example_before_budgets, reading }
+import ./rules/folding { FoldLimit }
+import ./rules/gravel { Gravelling }
+import ./rules/project { Project, Road }
+import ./rules/span { Meter }
+import ./rules/survey { Reading }
+import ./rules/treatment { Treatment }
+import ./test_road { drawn, money, open_project, point_at_meter, table_rows }
+
+with test_tabs
+
+const field = "Fold in jobs shorter than"
+
+fn enter(tab: BrowserTab, text: Str) {
+  tab.type(field, text)
+  tab.press("tab")
+}
+
+fn effect(tab: BrowserTab) -> List<Text> { tab.texts(css(".folding p")) }
+
+// The download's rows for jobs.
+fn download(tab: BrowserTab) -> List<Text> {
+  tab.click("Download the work list")
+  file = tab.downloads().last() else panic("nothing was downloaded")
+  csv.rows(file.text(), ',')[1..].filter(row => not row[0].is_empty()).map(row => row.join(","))
+}
+
+table fault(work: Treatment, from: Meter, to: Meter) -> Reading {
+  :light_grading   | _ | _ => reading(:ruts, from, to, 30)
+  :heavy_grading   | _ | _ => reading(:ruts, from, to, 60)
+  :new_gravel      | _ | _ => reading(:gravel, from, to, 40)
+  :ditch_cleaning  | _ | _ => reading(:ditches, from, to, 40)
+  :ditch_recutting | _ | _ => reading(:ditches, from, to, 80)
+}
+
+// A road of 1 km that was sound in October, and has no bridging or minimum clauses.
+fn open_road(jobs: [(Treatment, Meter, Meter)], fold_limit: FoldLimit = 100) -> BrowserTab {
+  date = time.Date.of(2026, 10, 1) else panic("that's a date")
+  sound = [
+    reading(:gravel, 0, 1000, 100), reading(:ruts, 0, 1000, 10), reading(:ditches, 0, 1000, 10),
+  ]
+
+  open_project(Project {
+    road: Road { name: "Short road", length: 1000 },
+    gravelling: Gravelling {},
+    readings: sound.map(it => Reading { ..it, date })
+      + jobs.map(((work, from, to)) => fault(work, from, to)),
+    clauses: example_project().clauses[..6],
+    fold_limit,
+  })
+}
+
+fn listed(tab: BrowserTab) -> List<Text> { table_rows(tab, ".work-list") }
+
+test "the example is unchanged at 200, and its three jobs of 200 m are folded in at 201" {
+  set_time_limit(120s)
+
+  tab = open_tab("/")
+  before = download(tab)
+  expect tab.value(field) == "0" and before.size == 18
+  enter(tab, "200")
+  expect download(tab) == before and effect(tab) == ["Folds in nothing on this road."]
+
+  enter(tab, "201")
+  rows = download(tab)
+  expect rows.size == 15 and effect(tab) == ["Folds in 600 m."]
+  expect rows.has(
+    "S2,New gravel,900,1800,900,642,92,Bridges 90 m. Folds in 200 m.,10,1143000,Funded"
+  )
+  expect rows.has(
+    "S8,New gravel,6000,7100,1100,773,111,Bridges 70 m. Folds in 400 m.,9,1379500,Waiting"
+  )
+  expect money(tab)[..4] == ["KSh 3,401,500", "KSh 1,668,000", "KSh 1,733,500", "KSh 132,000"]
+}
+
+test "at 351 the example's ditches fold too, and what was bridged counts only as folded" {
+  set_time_limit(120s)
+
+  tab = open_tab("/")
+  enter(tab, "351")
+  rows = download(tab)
+  expect rows.size == 13 and effect(tab) == ["Folds in 1,250 m."]
+  for start in [
+    "D2,Ditch recutting,2500,3300,800,,,Folds in 300 m.,",
+    "D3,Ditch cleaning,5730,5930,200,,,Lengthened by 140 m.,",
+    "D4,Ditch recutting,6600,7450,850,,,Folds in 350 m.,",
+  ] {
+    expect rows.any(row => row.starts_with(start))
+  }
+
+  expect money(tab)[0] == "KSh 3,525,000" and money(tab)[3] == "KSh 8,500"
+
+  // Of the 180 m that ditch cleaning bridges, 100 m is in a job that was folded.
+  expect tab.texts(css(".effect"))[8] == "Adds 80 m."
+}
+
+test "a job between two of equal length goes to the first, and otherwise to the longer" {
+  grading = [(Treatment.heavy_grading, Meter(100), Meter(400)), (:light_grading, 400, 450)]
+  expect listed(open_road(grading + [(:new_gravel, 450, 750)])) == [
+    "S1|Heavy grading|0+100|0+450|350 m|||Folds in 50 m.|1||",
+    "S2|New gravel|0+450|0+750|300 m|227 m³|33||2||",
+  ]
+  expect listed(open_road(grading + [(:new_gravel, 450, 751)])) == [
+    "S1|Heavy grading|0+100|0+400|300 m||||1||",
+    "S2|New gravel|0+400|0+751|351 m|254 m³|37|Folds in 50 m.|2||",
+  ]
+}
+
+test "two jobs that a fold joins are one, and the diagram marks and explains the fold" {
+  tab = open_road([
+    (:ditch_recutting, 100, 300), (:ditch_cleaning, 300, 340), (:ditch_recutting, 340, 500),
+  ])
+  expect listed(tab) == ["D1|Ditch recutting|0+100|0+500|400 m|||Folds in 40 m.|1||"]
+  expect drawn(tab, ".jobs.drainage")
+    == ["sound 0-100", "ditch_recutting 100-500", "sound 500-1000"]
+  expect drawn(tab, ".jobs.drainage", class: "added") == ["300-340"]
+
+  point_at_meter(tab, 320)
+  expect tab.texts(css(".outcome > *"))[2..] == [
+    "D1: Ditch recutting",
+    "This was folded in from a short job. By itself it needs ditch cleaning.",
+  ]
+}
+
+test "a job that's still short after a fold is folded in turn, and each meter counts once" {
+  tab = open_road(
+    [(:light_grading, 100, 130), (:heavy_grading, 130, 210), (:new_gravel, 210, 500)],
+    fold_limit: 110,
+  )
+  expect listed(tab) == [
+    "S1|Heavy grading|0+100|0+210|110 m|||Folds in 30 m.|1||",
+    "S2|New gravel|0+210|0+500|290 m|220 m³|32||2||",
+  ]
+
+  enter(tab, "111")
+  expect listed(tab) == ["S1|New gravel|0+100|0+500|400 m|277 m³|40|Folds in 110 m.|1||"]
+  expect effect(tab) == ["Folds in 110 m."]
+}
+
+test "short jobs stay if they're a meter apart, or meet only on different layers" {
+  tab = open_road([
+    (:light_grading, 100, 150), (:heavy_grading, 151, 400), (:ditch_cleaning, 400, 440),
+  ])
+  expect listed(tab) == [
+    "S1|Light grading|0+100|0+150|50 m||||3||",
+    "S2|Heavy grading|0+151|0+400|249 m||||2||",
+    "D1|Ditch cleaning|0+400|0+440|40 m||||1||",
+  ]
+}
+
+test "a short job of new gravel isn't given up for the grading beside it" {
+  tab = open_road([(:light_grading, 100, 400), (:new_gravel, 400, 450)])
+  expect listed(tab)
+    == ["S1|Light grading|0+100|0+400|300 m||||2||", "S2|New gravel|0+400|0+450|50 m|38 m³|6||1||"]
+  expect effect(tab) == ["Folds in nothing on this road."]
+}
+
+test "a figure that's refused is told its limits, and stays as it was" {
+  set_time_limit(120s)
+
+  tab = open_road([], fold_limit: 70)
+  tab.type(field, "")
+  for key in each("-1", "12.5", "1001", "").chars { tab.press("{key}") }
+  tab.press("tab")
+  expect tab.is_visible("“{field}” has to be a whole number, from 0 to 1,000.")
+  expect tab.value(field) == "70" and tab.is_disabled("Undo")
+  enter(tab, "1000")
+  expect tab.value(field) == "1000"
+}
+
+test "a typed figure is one step of Undo, and is kept after a reload" {
+  set_time_limit(120s)
+
+  tab = open_tab("/")
+  tab.type(field, "2")
+  for key in ["0", "1", "tab"] { tab.press(key) }
+  tab.click("Undo")
+  expect tab.value(field) == "0" and download(tab).size == 18 and tab.is_disabled("Undo")
+  tab.click("Redo")
+  tab.reload()
+  expect tab.value(field) == "201" and download(tab).size == 15
+}
+
+fn open_file(tab: BrowserTab, contents: [u8]) {
+  tab.click("Project")
+  tab.click("Open a road")
+  tab.add_file("road.json", "application/json", contents)
+  tab.drop_files(css(".drop-zone"), ["road.json"])
+}
+
+test "a file and a new road keep the figure, and an older file has 0" {
+  set_time_limit(120s)
+
+  office = open_tab("/")
+  enter(office, "201")
+  office.click("Project")
+  office.click("Save to a file")
+
+  tab = open_tab("/", browser: "phone")
+  open_file(tab, office.downloads()[0].body)
+  expect tab.value(field) == "201" and download(tab).size == 15
+
+  tab.click("Project")
+  tab.click("Start a new road")
+  tab.type("Name", "Ridge road")
+  tab.type("Length", "3 km")
+  tab.click("Start the road")
+  expect tab.texts(css("h1")) == ["Ridge road"] and tab.value(field) == "201"
+
+  open_file(office, example_before_budgets)
+  expect office.value(field) == "0" and download(office).size == 18
+}

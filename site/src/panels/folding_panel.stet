@@ -1,0 +1,37 @@
+// The road's one figure for folding, as a sentence like a clause's.
+import ../rules/chainage { write_unbroken }
+import ../rules/folding { highest_fold_limit }
+import ../state/desk
+import ./number_field { NumberField }
+
+const words = "Fold in jobs shorter than"
+
+pub view Folding() {
+  live meters = desk.jobs.sum(job => job.folded)
+
+  <section>
+    <h2>"Fold in short jobs"</h2>
+    <p class="muted">"A short job joins the one beside it, but never lighter work."</p>
+    <div class="folding">
+      <div class="line length">
+        {words}
+        <NumberField
+          label={words}
+          name="“{words}”"
+          number={desk.fold_limit}
+          limit={highest_fold_limit}
+          step={10}
+          on.change={desk.change(it => it.fold_limit = value)}
+        />
+        "m"
+      </div>
+      <p>
+        if @meters == 0 {
+          "Folds in nothing on this road."
+        } else {
+          "Folds in {write_unbroken(@meters)}."
+        }
+      </p>
+    </div>
+  </section>
+}
