@@ -3,6 +3,7 @@ import ./clauses { Clause, minimum_length }
 import ./gravel { Gravelling, Order }
 import ./plan { Job, Plan }
 import ./span { Span }
+import ./strip { Strip }
 import ./treatment { Layer, Treatment }
 
 // The surface's jobs are named S1, S2 and so on along the road, and the drainage's D1, D2.
@@ -66,15 +67,24 @@ fn items_on(layer: Layer, plan: Plan, clauses: [Clause], gravelling: Gravelling)
   claim every i, job in plan.jobs(layer) { result[i].job() == job }
   claim every it in result { it.is_ordered_for(plan, gravelling) }
 
+  // This has far fewer bands than the spots do, so it's quicker to measure for each job.
+  folds = plan.spots(layer).map(spot => spot.reason == :folded)
   var items = List<Item>()
   for i, job in plan.jobs(layer) {
-    items.push(item("{layer.label.first_bytes(1)}{i + 1}", job, plan, clauses, gravelling))
+    items.push(item("{layer.label.first_bytes(1)}{i + 1}", job, plan, folds, clauses, gravelling))
   }
 
   items
 }
 
-fn item(name: Str, job: Job, plan: Plan, clauses: [Clause], gravelling: Gravelling) -> Item {
+fn item(
+  name: Str,
+  job: Job,
+  plan: Plan,
+  folds: Strip<Bool>,
+  clauses: [Clause],
+  gravelling: Gravelling,
+) -> Item {
   spots = plan.spots(job.treatment.layer)
   Item {
     name,
@@ -82,7 +92,7 @@ fn item(name: Str, job: Job, plan: Plan, clauses: [Clause], gravelling: Gravelli
     span: job.span,
     bridged: spots.meters_where(spot => spot.reason == :bridged, within: job.span),
     lengthened: spots.meters_where(spot => spot.reason == :lengthened, within: job.span),
-    folded: spots.meters_where(spot => spot.reason == :folded, within: job.span),
+    folded: folds.meters_where(is_folded => is_folded, within: job.span),
     partly_surveyed: spots.meters_where(spot => not spot.verdict.is_surveyed, within: job.span),
     is_short: job.span.length() < minimum_length(clauses, job.treatment),
     gravel: if job.treatment == :new_gravel {
