@@ -8,7 +8,14 @@ data Edit { text: Text, before: Int }
 
 // The up and down arrows change the number by `step`. A refusal calls the field by its label,
 // unless it has a `name` that reads better in a sentence.
-pub view NumberField(label: Str, number: Int, limit: Int, step: Int, on.change: Int, name: Str? = none) {
+pub view NumberField(
+  label: Str,
+  number: Int,
+  limit: Int,
+  step: Int,
+  on.change: Int,
+  name: Str? = none,
+) {
   var editing: Edit? = none
 
   fn take_text(text: Str) {

@@ -1,5 +1,6 @@
 // Folds very short jobs into the job beside them, once all other joining is done. A job is only
 // ever folded into heavier work, since lighter work would leave some of it with less than it needs.
+import ./span { Span }
 import ./spot { Spot }
 import ./strip { Band, Strip }
 import ./treatment { Layer, Treatment, weight_of }
@@ -10,27 +11,183 @@ pub const highest_fold_limit = 1000
 pub type FoldLimit = Int where 0 <= it <= highest_fold_limit
 
 pub fn fold_short_jobs(spots: Strip<Spot>, layer: Layer, limit: FoldLimit) -> Strip<Spot> {
+  require every meter in 0..spots.length {
+    if spots.at(meter)?.work is some(work) { work.layer == layer }
+  }
+
+  claim if limit == 0 { result == spots }
+  claim is_folded_from(result, spots, limit)
+
   if limit == 0 { return spots }
 
-  work = fold_work(spots.map(spot => spot.work), limit)
+  unfolded = spots.map(spot => spot.work)
+  work = fold_work(unfolded, limit)
   var folded = spots
-  for treatment in Treatment.all {
+  for done, treatment in Treatment.all {
+    invariant folded.length == spots.length
+    invariant every meter in 0..spots.length {
+      folded.at(meter) is some(now)
+        and spots.at(meter) is some(was)
+        and work.at(meter) is some(given)
+        and now.condition == was.condition
+        and now.verdict == was.verdict
+        and now.work == if given is some(it) and Int(it) < done { given } else { was.work }
+    }
+
     if treatment.layer != layer { continue }
     jobs = work.spans_where(it => it == treatment)
     folded = folded.repaint(jobs, spot => spot.raised(treatment, :folded))
   }
 
+  prove every meter in 0..spots.length { work.at(meter) == some(folded.at(meter)?.work) }
+  prove every span: Span {
+    every treatment: Treatment {
+      if is_job(spots, span, treatment) {
+        any job in unfolded.bands { job.span == span and job.value == treatment }
+      }
+    }
+  } by {
+    if is_job(spots, span, treatment) { unfolded.run_is_a_band(span, treatment) }
+  }
+
+  prove every span: Span {
+    every treatment: Treatment {
+      if is_job(folded, span, treatment) {
+        any job in work.bands { job.span == span and job.value == treatment }
+      }
+    }
+  } by {
+    if is_job(folded, span, treatment) { work.run_is_a_band(span, treatment) }
+  }
+
+  prove keeps_the_meters(folded, spots)
+  prove keeps_long_jobs(folded, spots, limit)
+  prove invents_no_job(folded, spots)
+  prove leaves_none_to_fold(folded, limit)
   folded
+}
+
+// All of the span gets this treatment, and the meter on either side of it doesn't.
+pub spec fn is_job(spots: Strip<Spot>, span: Span, treatment: Treatment) -> Bool {
+  (every meter in span.from..span.to { spots.at(meter)?.work == treatment })
+    and spots.at(span.from - 1)?.work != treatment
+    and spots.at(span.to)?.work != treatment
+}
+
+pub spec fn is_folded_from(after: Strip<Spot>, before: Strip<Spot>, limit: Int) -> Bool {
+  keeps_the_meters(after, before)
+    and keeps_long_jobs(after, before, limit)
+    and invents_no_job(after, before)
+    and leaves_none_to_fold(after, limit)
+}
+
+// Each meter has the same findings as before. It has work just if it did, and none that's lighter.
+spec fn keeps_the_meters(after: Strip<Spot>, before: Strip<Spot>) -> Bool {
+  after.length == before.length and every meter in 0..before.length {
+    after.at(meter) is some(now)
+      and before.at(meter) is some(was)
+      and now.condition == was.condition
+      and now.verdict == was.verdict
+      and now.work?.layer == was.work?.layer
+      and weight_of(now.work) >= weight_of(was.work)
+  }
+}
+
+spec fn keeps_long_jobs(after: Strip<Spot>, before: Strip<Spot>, limit: Int) -> Bool {
+  every span: Span {
+    every work: Treatment {
+      if is_job(before, span, work) and span.length() >= limit {
+        every meter in span.from..span.to { after.at(meter)?.work == work }
+      }
+    }
+  }
+}
+
+spec fn invents_no_job(after: Strip<Spot>, before: Strip<Spot>) -> Bool {
+  every span: Span {
+    every work: Treatment {
+      if is_job(after, span, work) {
+        any meter in span.from..span.to { before.at(meter)?.work == work }
+      }
+    }
+  }
+}
+
+spec fn leaves_none_to_fold(spots: Strip<Spot>, limit: Int) -> Bool {
+  every span: Span {
+    every work: Treatment {
+      if is_job(spots, span, work) and span.length() < limit {
+        weight_of(spots.at(span.from - 1)?.work) <= work.weight
+          and weight_of(spots.at(span.to)?.work) <= work.weight
+      }
+    }
+  }
 }
 
 // Each band that has a treatment is one job.
 fn fold_work(work: Strip<Treatment?>, limit: FoldLimit) -> Strip<Treatment?> {
+  claim result.length == work.length
+  claim every meter in 0..work.length { is_kept_or_raised(result.at(meter), work.at(meter)) }
+
+  // A job that's long enough keeps its treatment.
+  claim every job in work.bands {
+    if job.span.length() >= limit {
+      every meter in job.span.from..job.span.to { result.at(meter) == some(job.value) }
+    }
+  }
+
+  // Each job has a meter whose treatment it took.
+  claim every job in result.bands {
+    any meter in job.span.from..job.span.to { work.at(meter) == some(job.value) }
+  }
+
+  // No short job is left beside heavier work.
+  claim every job in 0..result.bands.size { not can_fold(result.bands, job, limit) }
+
   var folded = work
   while next_fold(folded.bands, limit) is some(fold) {
+    decreases folded.bands.size
+    invariant folded.length == work.length
+    invariant every meter in 0..work.length { is_kept_or_raised(folded.at(meter), work.at(meter)) }
+    invariant every job in work.bands {
+      if job.span.length() >= limit {
+        every meter in job.span.from..job.span.to { folded.at(meter) == some(job.value) }
+      }
+    }
+
+    invariant every job in folded.bands {
+      any meter in job.span.from..job.span.to { work.at(meter) == some(job.value) }
+    }
+
+    proof folded.bands_are_runs()
+    spec short = folded.bands[fold.job]
+    prove folded.has_run(short.span, short.value)
+    prove every job in work.bands {
+      if job.span.length() >= limit { not job.span.overlaps(short.span) }
+    }
+
     folded.set_band(fold.job, folded.bands[fold.into].value)
   }
 
   folded
+}
+
+spec fn is_kept_or_raised(after: Treatment??, before: Treatment??) -> Bool {
+  after == before
+    or (after is some(some(now)) and before is some(some(was)) and now.weight > was.weight)
+}
+
+spec fn can_fold_into(bands: [Band<Treatment?>], job: Int, into: Int, limit: Int) -> Bool {
+  0 <= job < bands.size
+    and 0 <= into < bands.size
+    and (into == job - 1 or into == job + 1)
+    and bands[job].value is not none
+    and bands[job].span.length() < limit
+    and weight_of(bands[into].value) > weight_of(bands[job].value)
+}
+
+spec fn can_fold(bands: [Band<Treatment?>], job: Int, limit: Int) -> Bool {
+  can_fold_into(bands, job, job - 1, limit) or can_fold_into(bands, job, job + 1, limit)
 }
 
 // These are the positions of two bands that meet.
@@ -39,8 +196,16 @@ data Fold { job: Int, into: Int }
 // The shortest job that can be folded goes first, and of equal ones the nearest to the road's
 // start.
 fn next_fold(bands: [Band<Treatment?>], limit: FoldLimit) -> Fold? {
+  claim if result is some(fold) {
+    can_fold_into(bands, fold.job, fold.into, limit)
+  } else {
+    every job in 0..bands.size { not can_fold(bands, job, limit) }
+  }
+
   var next: Fold? = none, shortest: Int = limit
   for job, band in bands {
+    invariant shortest <= limit and (next is not none or shortest == limit)
+
     if band.span.length() < shortest and neighbor_to_join(bands, job) is some(into) {
       next = Fold { job, into }
       shortest = band.span.length()

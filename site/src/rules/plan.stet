@@ -1,7 +1,7 @@
 // The whole of planning: cut the road, apply the clauses, join the pieces, fold in the short jobs
 // and list the jobs.
 import ./clauses { Clause }
-import ./folding { FoldLimit, fold_short_jobs }
+import ./folding { FoldLimit, fold_short_jobs, is_folded_from, is_job }
 import ./joining
 import ./span { Meter, Span }
 import ./spot { Spot }
@@ -36,29 +36,31 @@ pub fn Plan.new(
     }
   }
 
+  // Folding comes after all other joining, and at 0 leaves that just as it was.
+  claim every layer: Layer {
+    joined = plan_layer(survey.cut(readings, length), clauses, layer)
+    is_folded_from(result.spots(layer), joined, fold_limit)
+      and if fold_limit == 0 { result.spots(layer) == joined }
+  }
+
   pieces = survey.cut(readings, length)
   Plan {
     pieces,
-    surface: plan_layer(pieces, clauses, fold_limit, :surface),
-    drainage: plan_layer(pieces, clauses, fold_limit, :drainage),
+    surface: fold_short_jobs(plan_layer(pieces, clauses, :surface), :surface, fold_limit),
+    drainage: fold_short_jobs(plan_layer(pieces, clauses, :drainage), :drainage, fold_limit),
   }
 }
 
-fn plan_layer(
-  pieces: Strip<Condition>,
-  clauses: [Clause],
-  fold_limit: FoldLimit,
-  layer: Layer,
-) -> Strip<Spot> {
+fn plan_layer(pieces: Strip<Condition>, clauses: [Clause], layer: Layer) -> Strip<Spot> {
   claim result.length == pieces.length
   claim every meter in 0..pieces.length {
     result.at(meter) is some(spot)
       and pieces.at(meter) is some(condition)
       and spot.follows(clauses, layer, condition)
+      and spot.is_needed_or_joined(clauses)
   }
 
-  joined = joining.join(pieces.map(condition => Spot(clauses, layer, condition)), clauses, layer)
-  fold_short_jobs(joined, layer, fold_limit)
+  joining.join(pieces.map(condition => Spot(clauses, layer, condition)), clauses, layer)
 }
 
 pub fn Plan.spots(self, layer: Layer) -> read Strip<Spot> {
@@ -108,10 +110,18 @@ pub fn Plan.jobs(self, layer: Layer) -> List<Job> {
   }
 
   claim every job in result { job.treatment.layer == layer }
+  claim every job in result { is_job(spots, job.span, job.treatment) }
 
   bands = @spots(layer).map(spot => spot.work).bands
+  prove every band in bands {
+    if band.value is some(treatment) { is_job(spots, band.span, treatment) }
+  } by {
+    spots.map(spot => spot.work).bands_are_runs()
+  }
+
   var jobs = List<Job>()
   for i, band in bands {
+    invariant every job in jobs { is_job(spots, job.span, job.treatment) }
     invariant every done in bands[..i] {
       if done.value is some(treatment) { jobs.has(Job { span: done.span, treatment }) }
     }

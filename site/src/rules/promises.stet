@@ -2,14 +2,14 @@
 // that comes out. Each is proved for every road, every set of clauses and every meter, and is
 // worded in the terms of terms.stet.
 import ./clauses { Clause }
-import ./folding { FoldLimit }
+import ./folding { FoldLimit, is_folded_from, is_job }
 import ./gravel { Gravelling }
 import ./plan { Plan }
 import ./span { Meter }
 import ./survey { Reading, condition_at }
 import ./terms {
-  calls_for_work, covers, found, is_as_good, is_right_order, is_sound, joins, layer_needed,
-  needs_work, layer_measured_by, layer_treated_by,
+  calls_for_work, covers, found, is_as_good, is_asked_for, is_in_a_job, is_right_order, is_sound,
+  layer_needed, needs_work, layer_measured_by, layer_treated_by,
 }
 import ./treatment { Layer }
 import ./work_list { Item }
@@ -59,7 +59,8 @@ pub proof fn never_downgraded(
     and work.weight >= needed.weight
 }
 
-// A meter gets only a treatment that a clause calls for there, or that a clause joins.
+// A meter gets only a treatment that a clause calls for there, or that a clause joins, unless it's
+// from a job that was short enough to fold. Even then, some meter of its job has the treatment so.
 pub proof fn no_work_unasked(
   readings: [Reading],
   length: Meter,
@@ -72,15 +73,80 @@ pub proof fn no_work_unasked(
   require work_list.list(Plan(readings, length, clauses, fold_limit), clauses, gravelling).has(job)
   require covers(job.span, meter)
 
+  spec unfolded = Plan(readings, length, clauses, 0)
+
   claim meter < length
-  claim any clause in clauses {
-    joins(clause, job.treatment)
-      or (clause.treatment == job.treatment
-        and calls_for_work(clause, condition_at(readings, meter)))
+  claim is_asked_for(clauses, job.treatment, condition_at(readings, meter))
+    or any short in work_list.list(unfolded, clauses, gravelling) {
+      covers(short.span, meter)
+        and layer_treated_by(short.treatment) == layer_treated_by(job.treatment)
+        and short.span.to - short.span.from < fold_limit
+    }
+
+  claim any source in job.span.from..job.span.to {
+    is_asked_for(clauses, job.treatment, condition_at(readings, source))
   }
 
-  prove Plan(readings, length, clauses, fold_limit).spots(job.treatment.layer).at(meter)?.work
-    == job.treatment
+  spec layer = job.treatment.layer
+  spec spots = Plan(readings, length, clauses, fold_limit).spots(layer)
+  prove is_folded_from(spots, unfolded.spots(layer), fold_limit)
+  prove is_job(spots, job.span, job.treatment)
+  prove spots.at(meter)?.work == job.treatment
+  prove unfolded.spots(layer).at(meter)?.work?.layer == layer
+  proof listed_as_planned(unfolded, clauses, gravelling, layer, meter)
+  prove any place in job.span.from..job.span.to {
+    unfolded.spots(layer).at(place)?.work == job.treatment
+  }
+
+  prove every place in job.span.from..job.span.to {
+    if unfolded.spots(layer).at(place)?.work == job.treatment {
+      is_asked_for(clauses, job.treatment, condition_at(readings, place))
+    }
+  }
+}
+
+// Folding never changes which meters are in a job.
+pub proof fn folding_keeps_the_meters(
+  readings: [Reading],
+  length: Meter,
+  clauses: [Clause],
+  fold_limit: FoldLimit,
+  gravelling: Gravelling,
+  layer: Layer,
+  meter: Int,
+) {
+  spec folded = Plan(readings, length, clauses, fold_limit)
+  spec unfolded = Plan(readings, length, clauses, 0)
+
+  claim is_in_a_job(work_list.list(folded, clauses, gravelling), layer, meter)
+    == is_in_a_job(work_list.list(unfolded, clauses, gravelling), layer, meter)
+
+  prove is_folded_from(folded.spots(layer), unfolded.spots(layer), fold_limit)
+  proof listed_as_planned(folded, clauses, gravelling, layer, meter)
+  proof listed_as_planned(unfolded, clauses, gravelling, layer, meter)
+}
+
+// A job that's shorter than the figure is never left end to end with a heavier one.
+pub proof fn short_jobs_are_folded(
+  readings: [Reading],
+  length: Meter,
+  clauses: [Clause],
+  fold_limit: FoldLimit,
+  gravelling: Gravelling,
+  short: Item,
+  other: Item,
+) {
+  spec plan = Plan(readings, length, clauses, fold_limit)
+
+  require work_list.list(plan, clauses, gravelling).has(short)
+  require work_list.list(plan, clauses, gravelling).has(other)
+  require short.span.to - short.span.from < fold_limit
+  require short.span.to == other.span.from or other.span.to == short.span.from
+
+  claim not is_as_good(other.treatment, short.treatment)
+
+  prove is_job(plan.spots(short.treatment.layer), short.span, short.treatment)
+  prove is_job(plan.spots(other.treatment.layer), other.span, other.treatment)
 }
 
 // A meter with no readings is unknown on both layers, and is in no job.
@@ -121,6 +187,8 @@ pub proof fn what_is_left_out_is_sound(
     or plan.unknown(layer).any(stretch => covers(stretch, meter))
     or work_list.list(plan, clauses, gravelling)
       .any(job => covers(job.span, meter) and layer_treated_by(job.treatment) == layer)
+
+  proof listed_as_planned(plan, clauses, gravelling, layer, meter)
 }
 
 // The unknown stretches have every meter that's neither sound nor known to need work, and no other.
@@ -202,4 +270,23 @@ pub proof fn gravel_is_enough(
   // The job's last meter has work, so all of the job is on the road.
   prove plan.spots(job.treatment.layer).at(job.span.to - 1)?.work == job.treatment
   prove layers == gravelling.layers_along(plan.pieces, job.span)
+}
+
+// The list has a job over a meter just where the plan has work, and it's the whole of that work.
+proof fn listed_as_planned(
+  plan: Plan,
+  clauses: [Clause],
+  gravelling: Gravelling,
+  layer: Layer,
+  meter: Int,
+) {
+  spec jobs = work_list.list(plan, clauses, gravelling)
+  spec spots = plan.spots(layer)
+
+  claim is_in_a_job(jobs, layer, meter) == (spots.at(meter)?.work is not none)
+  claim if spots.at(meter)?.work is some(work) {
+    any job in jobs {
+      covers(job.span, meter) and job.treatment == work and is_job(spots, job.span, work)
+    }
+  }
 }

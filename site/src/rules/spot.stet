@@ -34,11 +34,11 @@ pub spec fn Spot.follows(self, clauses: [Clause], layer: Layer, condition: Condi
   @condition == condition
     and @verdict == judge(clauses, layer, condition)
     and (@work is none or @work?.layer == layer)
-    and (@work == @verdict.need or @is_joined_by(clauses))
 }
 
-pub spec fn Spot.is_joined_by(self, clauses: [Clause]) -> Bool {
-  @work is some(work) and clauses.any(clause => joins(clause, work))
+// Only folding gives a place work that it doesn't need and that no clause joins.
+pub spec fn Spot.is_needed_or_joined(self, clauses: [Clause]) -> Bool {
+  @work == @verdict.need or (@work is some(work) and clauses.any(clause => joins(clause, work)))
 }
 
 // Whether a job of this treatment could run through here.

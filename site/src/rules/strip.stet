@@ -36,6 +36,26 @@ pub fn Strip.at(self, meter: Int) -> T? {
   @bands.first_where(band => band.span.has(meter))?.value
 }
 
+// All of the span has this value, and the meter on either side of it doesn't.
+pub spec fn Strip.has_run(self, span: Span, value: T) -> Bool {
+  (every meter in span.from..span.to { @at(meter) == some(value) })
+    and @at(span.from - 1) != some(value)
+    and @at(span.to) != some(value)
+}
+
+pub proof fn Strip.bands_are_runs(self) {
+  claim every band in @bands { @has_run(band.span, band.value) }
+}
+
+pub proof fn Strip.run_is_a_band(self, span: Span, value: T) {
+  require @has_run(span, value)
+  claim any band in @bands { band.span == span and band.value == value }
+
+  @bands_are_runs()
+  prove @at(span.from) == some(value)
+  prove any band in @bands { band.span.has(span.from) }
+}
+
 // Carries the strip on as far as `to`, with this value.
 pub fn Strip.extend(edit self, to: Meter, value: T) {
   require to > @length
@@ -56,6 +76,19 @@ pub fn Strip.extend(edit self, to: Meter, value: T) {
 // Gives one band another value, which makes it one with any neighbor that has the same.
 pub fn Strip.set_band(edit self, index: Int, value: T) {
   require 0 <= index < @bands.size
+  spec changed = (old @bands)[index].span
+  claim @length == old @length
+  claim every meter in 0..@length {
+    @at(meter) == if changed.has(meter) { some(value) } else { (old self).at(meter) }
+  }
+
+  // If it takes a neighbor's value, bands only grow, and there are fewer of them.
+  claim if (old @bands).get(index - 1)?.value == some(value)
+      or (old @bands).get(index + 1)?.value == some(value) {
+    @bands.size < old @bands.size and every band in @bands {
+      any was in old @bands { was.value == band.value and band.span.contains(was.span) }
+    }
+  }
 
   first = if index > 0 and @bands[index - 1].value == value { index - 1 } else { index }
   last = if index + 1 < @bands.size and @bands[index + 1].value == value {

@@ -86,6 +86,21 @@ pub spec fn joins(clause: Clause, treatment: Treatment) -> Bool {
   clause.is_on and clause.treatment == treatment and clause.effect is :bridge(_) | :minimum(_)
 }
 
+// A clause calls for the treatment in this condition, or else joins its jobs.
+pub spec fn is_asked_for(clauses: [Clause], treatment: Treatment, condition: Condition) -> Bool {
+  any clause in clauses {
+    joins(clause, treatment)
+      or (clause.treatment == treatment and calls_for_work(clause, condition))
+  }
+}
+
+// One of the layer's jobs has this meter.
+pub spec fn is_in_a_job(jobs: [Item], layer: Layer, meter: Int) -> Bool {
+  any job in jobs {
+    covers(job.span, meter) and layer_treated_by(job.treatment) == layer
+  }
+}
+
 // The millimeters to lay: enough to reach the full depth, and at least the thinnest layer. Where
 // the depth wasn't measured, none is left.
 pub spec fn layer_needed(gravelling: Gravelling, condition: Condition) -> Int {
