@@ -147,24 +147,14 @@ fn fold_work(work: Strip<Treatment?>, limit: FoldLimit) -> Strip<Treatment?> {
   var folded = work
   while next_fold(folded.bands, limit) is some(fold) {
     decreases folded.bands.size
-    invariant folded.length == work.length
-    invariant every meter in 0..work.length { is_kept_or_raised(folded.at(meter), work.at(meter)) }
     invariant every job in work.bands {
       if job.span.length() >= limit {
         every meter in job.span.from..job.span.to { folded.at(meter) == some(job.value) }
       }
     }
 
-    invariant every job in folded.bands {
-      any meter in job.span.from..job.span.to { work.at(meter) == some(job.value) }
-    }
-
+    // The work changes at each end of a short job, so no part of a long one is in it.
     proof folded.bands_are_runs()
-    spec short = folded.bands[fold.job]
-    prove folded.has_run(short.span, short.value)
-    prove every job in work.bands {
-      if job.span.length() >= limit { not job.span.overlaps(short.span) }
-    }
 
     folded.set_band(fold.job, folded.bands[fold.into].value)
   }

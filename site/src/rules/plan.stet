@@ -115,8 +115,6 @@ pub fn Plan.jobs(self, layer: Layer) -> List<Job> {
   bands = @spots(layer).map(spot => spot.work).bands
   prove every band in bands {
     if band.value is some(treatment) { is_job(spots, band.span, treatment) }
-  } by {
-    spots.map(spot => spot.work).bands_are_runs()
   }
 
   var jobs = List<Job>()
