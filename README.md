@@ -64,7 +64,8 @@ It opens on an example, whose road, readings, limits and prices are made up and 
 **A question for the owner: should a short job ever fold into lighter work?** The request for
 folding gives a short job its neighbor's treatment, whatever that is. So 50 m that needs new gravel,
 beside a long job of light grading, would only be graded. The brief says that joining never
-downgrades, and that rule is kept: such a fold isn't made, and the short job stays in the list.
+downgrades, and that rule is kept: such a fold isn't made, even if a later one would have made up
+for it, and a short job with only lighter work beside it stays in the list.
 
 - **The figure,** "Fold in jobs shorter than … m", is a whole number from 0 to 1,000, and at 0
   nothing is folded. It's saved and undone with the road, and a new road keeps it. The example, and
@@ -91,7 +92,8 @@ Pricing never changes the jobs themselves.
 - **Priority** goes first to jobs that share a meter with a key stretch, then by the ranking, then
   by the worst reading that counts under the job, and then to the nearest to the road's start. The
   worst is the thinnest gravel for new gravel, the deepest ruts for grading and the most blockage
-  for drainage, on bridged and lengthened meters too. A job with no such reading follows the others.
+  for drainage, on bridged, lengthened and folded meters too. A job with no such reading follows
+  the others.
 - **Jobs are funded** whole, by priority. One that the money left doesn't cover waits, and the next
   is tried. New gravel is funded only along with every drainage job that shares a meter with it.
   Those not yet funded are paid for at its turn, all or nothing, or else keep their own turns.
@@ -106,25 +108,30 @@ Pricing never changes the jobs themselves.
 
 ## What's proved
 
-These hold for every road, survey and set of clauses. The ones in bold go from the readings to the
-work list and the unknown stretches, in [promises.stet](site/src/rules/promises.stet). What their
-words mean, such as "heavier", "under" and "sound", is written out apart from the planner, in
-[terms.stet](site/src/rules/terms.stet).
+These hold for every road, survey, set of clauses and figure for folding. The ones in bold go from
+the readings to the work list and the unknown stretches, in
+[promises.stet](site/src/rules/promises.stet). What their words mean, such as "heavier", "under" and
+"sound", is written out apart from the planner, in [terms.stet](site/src/rules/terms.stet).
 
 - **No meter is in two surface jobs,** or in two drainage jobs.
 - **Joining never downgrades.** Wherever a clause asks for a treatment, the work list gives that
-  meter the same or a heavier one.
+  meter the same or a heavier one, folded or not.
 - **Unsurveyed road is unknown.** A meter with no readings is in no job, and is in an unknown stretch
   of each layer. One that lacks any of a layer's readings is never sound on that layer.
 - **What the list leaves out is sound.** On each layer, every meter is in a job, in an unknown
   stretch or sound. The unknown stretches have no sound road, and none where a clause asks for work.
 - **No treatment comes unasked.** A meter's treatment is one that a clause asks for there, or one
-  that has a bridging or minimum clause. How far joining reaches is only tested.
+  that has a bridging or minimum clause, unless its job was shorter than the figure before folding.
+  Even then, some meter of the job that it's now in has the treatment for one of those reasons. How
+  far joining reaches is only tested.
+- **Folding never changes which meters are in a job,** on either layer.
+- **No job that's shorter than the figure is left end to end with a heavier one** of its layer.
 - **A job's gravel is enough.** Its order tops up every meter as described above. It's never short,
   or a whole cubic meter or load too large. The total adds up the jobs' orders.
-- No job grows into another of its own treatment, or up to it. Once jobs have shared their minimum,
-  each gap that's left between two is longer than they lack together. That's proved for the jobs of
-  any one stretch between unknown road, heavier work and the road's ends, in
+- With the figure at 0, folding leaves the plan exactly as the other joining made it.
+- No job is lengthened into another of its own treatment, or up to it. Once jobs have shared their
+  minimum, each gap that's left between two is longer than they lack together. That's proved for the
+  jobs of any one stretch between unknown road, heavier work and the road's ends, in
   [joining.stet](site/src/rules/joining.stet). That the planner hands over all of a stretch's jobs
   together is only tested.
 - No reading that's typed or imported is dated in the future or before 1900, or runs off the road.
@@ -153,6 +160,9 @@ rows, how the page calls the rules, or anything that it draws, prints or downloa
   compared with a slow model, meter by meter, on generated roads of both layers, with partly
   surveyed stretches. The proofs alone would allow a planner that joined nothing, that bridged or
   filled gaps of any length, or that took the gaps in another order.
+- Which short job is folded first, which of two neighbors takes it, and how many meters count as
+  folded. They're compared with the slow model too, and the owner's cases are page tests. The proofs
+  alone would allow another order, or the other neighbor.
 - A job's name and notes, and the rows of the download. They're compared with a slow model of the
   whole plan, on generated surveys.
 - Each job's cost and priority, that jobs are funded in that order, and which of the two kinds of
@@ -180,7 +190,8 @@ read, and so are its prices, budget and ranking. Its name and landmarks aren't.
 
 Planning time grows with the square of the number of readings. A change took about a fifth of a
 second with 1,800 readings, 0.8 s with 6,000, 1.3 s with 9,000 and 12 s with 30,000. A change to the
-budget doesn't plan the road again, and took 0.15 s with 1,000 jobs and 0.5 s with 5,000.
+budget doesn't plan the road again, and took 0.15 s with 1,000 jobs and 0.5 s with 5,000. With the
+figure for folding at 1,000, a change took about as long as at 0, or less, up to 30,000 jobs.
 
 ## The code
 
