@@ -108,51 +108,60 @@ Pricing never changes the jobs themselves.
 
 ## What's proved
 
+The proofs are about the rules, and stop at the lists that the page is given. They don't cover how a
+sheet is read, how the page calls the rules, or anything that it draws, prints or downloads.
+
 These hold for every road, survey, set of clauses and figure for folding. The ones in bold go from
 the readings to the work list and the unknown stretches, in
 [promises.stet](site/src/rules/promises.stet). What their words mean, such as "heavier", "under" and
-"sound", is written out apart from the planner, in [terms.stet](site/src/rules/terms.stet).
+"sound", is written out apart from the planner, in [terms.stet](site/src/rules/terms.stet). A layer
+is the surface or the drainage.
 
 - **No meter is in two surface jobs,** or in two drainage jobs.
 - **Joining never downgrades.** Wherever a clause asks for a treatment, the work list gives that
   meter the same or a heavier one, folded or not.
 - **Unsurveyed road is unknown.** A meter with no readings is in no job, and is in an unknown stretch
   of each layer. One that lacks any of a layer's readings is never sound on that layer.
-- **What the list leaves out is sound.** On each layer, every meter is in a job, in an unknown
-  stretch or sound. The unknown stretches have no sound road, and none where a clause asks for work.
-- **No treatment comes unasked.** A meter's treatment is one that a clause asks for there, or one
-  that has a bridging or minimum clause, unless its job was shorter than the figure before folding.
-  Even then, some meter of the job that it's now in has the treatment for one of those reasons. How
-  far joining reaches is only tested.
+- **What the list leaves out is sound,** which means that it has its readings, however old, and no
+  clause that's switched on could ask for work there. On each layer, a meter that isn't sound is in a
+  job or an unknown stretch. Those stretches have no sound road, and none that's known to need work.
+- **A treatment with no bridging or minimum clause goes only where a clause asks for it,** and on
+  jobs that were short enough to fold. A clause asks for it somewhere in each of its jobs. For a
+  treatment that does have a bridging or minimum clause, as four of the example's five do, it's only
+  tested that it goes no further than it should.
 - **Folding never changes which meters are in a job,** on either layer.
 - **No job that's shorter than the figure is left end to end with a heavier one** of its layer.
-- **A job's gravel is enough.** Its order tops up every meter as described above. It's never short,
-  or a whole cubic meter or load too large. The total adds up the jobs' orders.
+- **A job's gravel is enough** to top up every meter as described above. It's over by less than one
+  cubic meter, and its loads by less than one load. The total adds up the jobs' orders.
 - With the figure at 0, folding leaves the plan exactly as the other joining made it.
-- No job is lengthened into another of its own treatment, or up to it. Once jobs have shared their
-  minimum, each gap that's left between two is longer than they lack together. That's proved for the
-  jobs of any one stretch between unknown road, heavier work and the road's ends, in
-  [joining.stet](site/src/rules/joining.stet). That the planner hands over all of a stretch's jobs
-  together is only tested.
-- No reading that's typed or imported is dated in the future or before 1900, or runs off the road.
-  That good readings are accepted is only tested.
+- Once jobs of one treatment have shared their minimum, each gap that's left is longer than its two
+  jobs lack together. So lengthening never makes them meet, though bridging or folding may join them
+  later. That's proved for the jobs of any one stretch between unknown road, heavier work and the
+  road's ends, in [joining.stet](site/src/rules/joining.stet). It's only tested that a stretch's jobs
+  are all taken together, and that no more of them share than should.
 - A reading gives way only to a later one, or to one of the same day that's at least as bad.
-- Taking the missing readings can't show that a piece which was judged sound needed work.
-- No key stretch that's typed runs off the road, and no length that's typed cuts into one.
+- A piece that's sound stays sound when its missing readings come in, if the others don't change.
 - The printed strips follow one another from the road's start to its end, and none is over 5 km.
-- Planning the road and listing its jobs always end, and never panic.
+- Planning the road and listing its jobs always end, and never panic. That isn't proved of pricing,
+  ranking or funding them.
 
-These hold for any jobs, prices and budget, in [funding.stet](site/src/rules/funding.stet).
+These hold for the checks on what's entered. It's only tested that the checks accept good entries,
+and read their distances, amounts and dates as they were meant.
 
-- Funded jobs never cost more than the budget, and their costs, each counted once, plus the money
-  left equal it exactly.
-- New gravel is never funded while a drainage job that shares a meter with it isn't.
+- A typed or imported reading can't pass if it's dated in the future or before 1900, or runs off the
+  road.
+- A key stretch can't pass if it runs off the road, nor a road's length if it cuts into one.
+
+These hold for any jobs, prices and budget, in [funding.stet](site/src/rules/funding.stet). They
+take each job's cost as given, and working that out is only tested.
+
+- Funded jobs never cost more than the budget. Their costs and the money left add up to it exactly.
+- New gravel is never funded while a drainage job that shares a meter with it isn't. Ditches that
+  nobody has surveyed may have no job, and then don't hold the gravel back.
 - No priced job is left waiting that the money left could fund, with any drainage that it needs.
-- Ordering and funding drop, repeat and change no job. With a budget, just the jobs with no cost are
-  "Not priced", so none of them is funded. Without one, no job has a status.
-
-The proofs stop at the lists that the page is given. They don't cover how a sheet is split into
-rows, how the page calls the rules, or anything that it draws, prints or downloads.
+- Ranking and funding the jobs never drops, repeats or changes one.
+- With a budget, a job is "Not priced" if it has no cost, and only then. So no such job is funded.
+  Without a budget, no job has a status.
 
 ## What's only tested
 
