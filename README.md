@@ -58,6 +58,10 @@ It opens on an example, whose road, readings, limits and prices are made up and 
 - **What is kept?** Every change is saved at once, and all tabs share the one road. If another tab
   changes it while a form is open, the form warns once before it saves. What's typed in a form is
   lost at Escape or a reload. Undo keeps 100 steps, until the page is left or another tab saves.
+- **What does Ctrl+Z undo?** Outside a dialog it's the page's Undo, even in a number's field, and
+  Ctrl+Shift+Z and Ctrl+Y are its Redo. A number that's typed is one step. In a dialog, these keys
+  reach only what was typed there. A field shows the saved figure unless it's being typed in, and
+  Undo, Redo or another tab's change ends the typing.
 
 ## Folding short jobs
 

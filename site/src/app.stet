@@ -1,5 +1,4 @@
 // Turns road survey readings into stretches of grading, new gravel and drainage work.
-import widgets/shortcuts { Command }
 import widgets/toasts
 import widgets/tooltips
 import ./diagram/diagram { Diagram }
@@ -8,22 +7,11 @@ import ./forms/reading_form { ReadingDialog }
 import ./panels/lists { Lists }
 import ./panels/masthead { Masthead }
 import ./panels/totals { Totals }
-import ./state/desk
 import ./state/screen
-
-type Shortcut = undo | redo
+import ./state/undo_keys
 
 view Page() {
-  var listener = shortcuts.Listener()
-  live commands = [
-    Command { id: Shortcut.undo, label: "Undo", keys: "mod+z" },
-    Command { id: Shortcut.redo, label: "Redo", keys: "mod+shift+z" },
-  ]
-
-  <div
-    class="page"
-    on.keydown={if @listener.press(event, @commands) is some(shortcut) { run(shortcut) }}
-  >
+  <div class="page" on.keydown={undo_keys.press(event)}>
     <Masthead/>
     <main class.beside-clauses={screen.is_wide}>
       <Totals/>
@@ -35,11 +23,4 @@ view Page() {
     <toasts.ToastList/>
     <tooltips.Tooltips/>
   </div>
-}
-
-fn run(shortcut: Shortcut) {
-  match shortcut {
-    :undo => desk.step_back()
-    :redo => desk.step_forward()
-  }
 }

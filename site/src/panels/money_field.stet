@@ -9,6 +9,12 @@ data Edit { text: Text, before: Int? }
 pub view MoneyField(label: Str, sum: Int?, limit: Int, on.change: Int?) {
   var editing: Edit? = none
 
+  task follow_the_plan {
+    run while desk.has_typing_ended
+
+    @editing = none
+  }
+
   fn take_text(text: Str) {
     before = if @editing is some(begun) { begun.before } else { sum }
     @editing = Edit { text, before }

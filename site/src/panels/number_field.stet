@@ -18,6 +18,12 @@ pub view NumberField(
 ) {
   var editing: Edit? = none
 
+  task follow_the_plan {
+    run while desk.has_typing_ended
+
+    @editing = none
+  }
+
   fn take_text(text: Str) {
     before = @editing?.before else number
     @editing = Edit { text, before }

@@ -17,6 +17,9 @@ var history = undo.History<Project>.new(max_steps: 100)
 var before_typing: Project? = none
 var is_typing = false
 
+// Undo, Redo and another tab's change all end the typing, even in a field that keeps the focus.
+pub live has_typing_ended = @before_typing is none
+
 pub var outside_changes = 0
 
 // A browser may still have a road in `:local`, which stands in until the next change is saved.
