@@ -95,8 +95,23 @@ test "at 351 the example's ditches fold too, and what was bridged counts only as
 
   expect money(tab)[0] == "KSh 3,525,000" and money(tab)[3] == "KSh 8,500"
 
-  // Of the 180 m that ditch cleaning bridges, 100 m is in a job that was folded.
-  expect tab.texts(css(".effect"))[8] == "Adds 80 m."
+  // The clause itself still counts the 100 m that it bridged in a job that was folded.
+  expect tab.texts(css(".effect"))[8] == "Adds 180 m."
+}
+
+test "a clause counts and outlines the meters that it added, even if they were folded afterwards" {
+  set_time_limit(120s)
+
+  tab = open_tab("/")
+  for figure in ["0", "201", "351", "1000"] {
+    enter(tab, figure)
+    expect tab.texts(css(".effect"))[6..]
+      == [160, 80, 180, 200, 250, 170, 140].map(meters => "Adds {meters} m.")
+
+    // These are 1+750 to 1+800, 6+000 to 6+100 and 7+000 to 7+100, in thousandths of 8.4 km.
+    tab.hover("Clause 11 minimum")
+    expect drawn(tab, ".over-lanes", class: "spotlight") == ["208-214", "714-726", "833-845"]
+  }
 }
 
 test "a job between two of equal length goes to the first, and otherwise to the longer" {
