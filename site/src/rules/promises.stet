@@ -5,6 +5,7 @@ import ./clauses { Clause }
 import ./folding { FoldLimit, is_folded_from, is_job }
 import ./gravel { Gravelling }
 import ./plan { Plan }
+import ./reach
 import ./span { Meter }
 import ./survey { Reading, condition_at }
 import ./terms {
@@ -124,6 +125,21 @@ pub proof fn folding_keeps_the_meters(
   prove is_folded_from(folded.spots(layer), unfolded.spots(layer), fold_limit)
   proof listed_as_planned(folded, clauses, gravelling, layer, meter)
   proof listed_as_planned(unfolded, clauses, gravelling, layer, meter)
+}
+
+// The figure for folding never changes what a clause says that it affects.
+pub proof fn folding_keeps_each_reach(
+  readings: [Reading],
+  length: Meter,
+  clauses: [Clause],
+  fold_limit: FoldLimit,
+  clause: Clause,
+) {
+  spec folded = Plan(readings, length, clauses, fold_limit)
+  spec unfolded = Plan(readings, length, clauses, 0)
+
+  claim reach.stretches(folded, clauses, clause) == reach.stretches(unfolded, clauses, clause)
+  claim reach.meters_outweighed(folded, clause) == reach.meters_outweighed(unfolded, clause)
 }
 
 // A job that's shorter than the figure is never left end to end with a heavier one.

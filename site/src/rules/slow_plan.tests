@@ -132,3 +132,17 @@ pub fn list_slowly(project: Project) -> List<Item> {
 pub fn unknown_slowly(project: Project, layer: Layer) -> List<Span> {
   runs_of(needs(project, layer), '?')
 }
+
+// The meters that a bridging or minimum clause added, whether or not they were folded afterwards.
+pub fn added_slowly(project: Project, clause: Clause) -> List<Span> {
+  (gap, minimum) = lengths_for(project.clauses, clause.treatment)
+  passes: List<Pass?> = match clause.effect {
+    :bridge(length) if clause.is_on and length == gap => [Pass.bridge]
+    :minimum(length) if clause.is_on and length == minimum => [Pass.share, Pass.lengthen]
+    else => []
+  }
+
+  (road, added_by) = joined(project, clause.treatment.layer)
+  added = List.filled_by(road.size, meter => if passes.has(added_by[meter]) { road[meter] } else { u8('.') })
+  runs_of(added, letter_for(clause.treatment))
+}
