@@ -65,11 +65,8 @@ It opens on an example, whose road, readings, limits and prices are made up and 
 
 ## Folding short jobs
 
-**A question for the owner: should a short job ever fold into lighter work?** The request for
-folding gives a short job its neighbor's treatment, whatever that is. So 50 m that needs new gravel,
-beside a long job of light grading, would only be graded. The brief says that joining never
-downgrades, and that rule is kept: such a fold isn't made, even if a later one would have made up
-for it, and a short job with only lighter work beside it stays in the list.
+A job never folds into lighter work, since joining never downgrades. That's so even if a later fold
+would have made up for it.
 
 - **The figure,** "Fold in jobs shorter than … m", is a whole number from 0 to 1,000, and at 0
   nothing is folded. It's saved and undone with the road, and a new road keeps it. The example, and
@@ -82,8 +79,11 @@ for it, and a short job with only lighter work beside it stays in the list.
 - **The shortest job that can be folded goes first,** or of equal ones the nearest to the start. Jobs
   of one treatment that then meet become one, and later folds go by the new lengths and neighbors.
   So a job that had to stay is folded after all if heavier work comes to meet it.
-- **A folded meter** counts once, and no longer as bridged or lengthened. The diagram marks it as
-  added to join. Names, warnings, gravel, costs, priorities and funding all follow the folded jobs.
+- **A folded meter** counts once in a job's notes, and no longer as bridged or lengthened. The diagram
+  marks it as added to join. Names, warnings, gravel, costs, priorities and funding all follow the
+  folded jobs.
+- **A bridging or minimum clause** counts and outlines the meters that it added, even if they were
+  folded afterwards.
 
 ## Costs and the budget
 

@@ -11,7 +11,7 @@ import ./treatment { Layer, Treatment }
 
 pub data Job { span: Span, treatment: Treatment }
 
-pub type Plan { pub readonly pieces: Strip<Condition>, surface: Strip<Spot>, drainage: Strip<Spot> }
+pub type Plan { pub readonly pieces: Strip<Condition>, surface: Strip<Spot>, drainage: Strip<Spot>, unfolded_surface: Strip<Spot>, unfolded_drainage: Strip<Spot> }
   // A layer has only its own kinds of work.
   claim every meter in 0..@surface.length { @surface.at(meter)?.work?.layer != :drainage }
   claim every meter in 0..@drainage.length { @drainage.at(meter)?.work?.layer != :surface }
@@ -39,15 +39,20 @@ pub fn Plan.new(
   // Folding comes after all other joining, and at 0 leaves that just as it was.
   claim every layer: Layer {
     joined = plan_layer(survey.cut(readings, length), clauses, layer)
-    is_folded_from(result.spots(layer), joined, fold_limit)
+    identical(result.unfolded_spots(layer), joined)
+      and is_folded_from(result.spots(layer), joined, fold_limit)
       and if fold_limit == 0 { result.spots(layer) == joined }
   }
 
   pieces = survey.cut(readings, length)
+  unfolded_surface = plan_layer(pieces, clauses, :surface)
+  unfolded_drainage = plan_layer(pieces, clauses, :drainage)
   Plan {
     pieces,
-    surface: fold_short_jobs(plan_layer(pieces, clauses, :surface), :surface, fold_limit),
-    drainage: fold_short_jobs(plan_layer(pieces, clauses, :drainage), :drainage, fold_limit),
+    surface: fold_short_jobs(unfolded_surface, :surface, fold_limit),
+    drainage: fold_short_jobs(unfolded_drainage, :drainage, fold_limit),
+    unfolded_surface,
+    unfolded_drainage,
   }
 }
 
@@ -67,6 +72,14 @@ pub fn Plan.spots(self, layer: Layer) -> read Strip<Spot> {
   match layer {
     :surface => @surface
     :drainage => @drainage
+  }
+}
+
+// A layer as the clauses left it, before any job was folded.
+pub fn Plan.unfolded_spots(self, layer: Layer) -> read Strip<Spot> {
+  match layer {
+    :surface => @unfolded_surface
+    :drainage => @unfolded_drainage
   }
 }
 

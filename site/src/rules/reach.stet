@@ -1,4 +1,4 @@
-// What one clause does to the plan.
+// What one clause does to the plan. Folding comes after the clauses, so it plays no part here.
 import ./clauses { Clause, longest_gap, minimum_length }
 import ./plan { Plan }
 import ./span { Span }
@@ -7,7 +7,7 @@ import ./span { Span }
 pub fn stretches(plan: Plan, clauses: [Clause], clause: Clause) -> List<Span> {
   if not clause.is_on or is_overruled(clauses, clause) { return [] }
 
-  plan.spots(clause.treatment.layer).spans_where(spot => match clause.effect {
+  plan.unfolded_spots(clause.treatment.layer).spans_where(spot => match clause.effect {
     :choose(_) => spot.verdict.need == clause.treatment and clause.asks_for_work(spot.condition)
     :bridge(_) => spot.work == clause.treatment and spot.reason == :bridged
     :minimum(_) => spot.work == clause.treatment and spot.reason == :lengthened
@@ -16,7 +16,7 @@ pub fn stretches(plan: Plan, clauses: [Clause], clause: Clause) -> List<Span> {
 
 // The meters that the clause matches, but where another asks for heavier work.
 pub fn meters_outweighed(plan: Plan, clause: Clause) -> Int {
-  plan.spots(clause.treatment.layer).meters_where(
+  plan.unfolded_spots(clause.treatment.layer).meters_where(
     spot => spot.verdict.need != clause.treatment and clause.asks_for_work(spot.condition)
   )
 }
