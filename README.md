@@ -55,6 +55,9 @@ It opens on an example, whose road, readings, limits and prices are made up and 
 - **How much gravel?** Each piece is topped up to the full depth, in a layer no thinner than the
   thinnest allowed. An unmeasured depth counts as none. Each job is rounded up to whole loose cubic
   meters and whole loads, and the totals add up those figures.
+- **What if landmarks are close together?** Each keeps its mark, on the screen and on paper. A name
+  follows its mark, or near a strip's far end may come before it. It's cut short before it reaches
+  another mark or name, even to nothing, so of two at one place only one is named.
 - **What is kept?** Every change is saved at once, and all tabs share the one road. If another tab
   changes it while a form is open, the form warns once before it saves. What's typed in a form is
   lost at Escape or a reload. Undo keeps 100 steps, until the page is left or another tab saves.

@@ -12,7 +12,7 @@
 .track { position: relative; height: var(--height); font-size: 0.7rem; font-variant-numeric: tabular-nums }
 
 .lane.axis { --height: 2.5rem; align-items: end }
-.lane.axis .track { border-bottom: 2px solid var(--foreground); overflow: clip }
+.lane.axis .track { border-bottom: 2px solid var(--foreground); overflow: clip; overflow-clip-margin: 2px }
 .lane.survey { --height: 3rem }
 .lane.survey .track { border-bottom: 1px solid var(--border) }
 .lane.needs { --height: 0.9rem; margin-top: 0.7rem }
@@ -26,20 +26,27 @@
 /* The cursor's own label is there. */
 @media screen { .tick.covered span { opacity: 0 } }
 
+/* The border is the mark, which stays even if the name has no room at all. */
 .landmark {
   position: absolute;
   top: 0;
-  padding-inline: 4px;
-  overflow: hidden;
+  display: flex;
+  height: 1lh;
+  container-type: inline-size;
   border-left: 2px solid;
-  background: var(--card);
   color: var(--primary-text);
   font-weight: 600;
-  text-overflow: ellipsis;
   white-space: nowrap;
 
-  &.at-end { translate: -100%; border-left: 0; border-right: 2px solid }
+  /* The line under a name ties it to its own mark, where it stands between two. */
+  span { margin-inline: 0 5px; padding-inline: 3px 0; overflow: hidden; border-bottom: 1px solid; text-overflow: ellipsis }
+
+  &.backward { justify-content: end; translate: -100%; border-left: 0; border-right: 2px solid }
+  &.backward span { margin-inline: 5px 0; padding-inline: 0 3px }
 }
+
+/* A sliver of a letter would look like another mark. */
+@container (width < 14px) { .landmark span { display: none } }
 
 /* Each block is a container, so that its label can go when there's no room for it. */
 .block { position: absolute; top: 0; bottom: 0; container-type: inline-size; min-width: 1px }

@@ -4,26 +4,19 @@ import ../rules/span { Span }
 import ../state/cursor
 import ../state/desk
 import ./frame { across, ticks }
+import ./signs { signs_in }
 
 pub view Axis(frame: Span) {
-  live landmarks = desk.road.landmarks.filter(it => frame.from <= it.at <= frame.to)
+  live signs = signs_in(frame, desk.road.landmarks)
 
-  // A name may run as far as the next landmark. One at the far end runs backward instead.
-  for i, landmark in @landmarks key i {
-    left = across(frame, landmark.at)
-    is_at_end = left > 92.0
-    room = if is_at_end {
-      15.0
-    } else {
-      across(frame, @landmarks.get(i + 1)?.at else frame.to) - left
-    }
+  for i, sign in @signs key i {
     <span
       class="landmark"
-      class.at-end={is_at_end}
-      style.left="{left.round_to(3)}%"
-      style.max-width="{room.round_to(3)}%"
+      class.backward={sign.runs_backward}
+      style.left="{across(frame, sign.landmark.at).round_to(3)}%"
+      style.width="{across(frame, frame.from + sign.room).round_to(3)}%"
     >
-      {landmark.name}
+      <span>{sign.landmark.name}</span>
     </span>
   }
   for meter in ticks(frame) {
