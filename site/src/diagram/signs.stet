@@ -5,7 +5,9 @@ import ../rules/span { Span }
 // The name may take up `room` meters, just after the landmark's mark or else just before it.
 pub data Sign { landmark: Landmark, runs_backward: Bool, room: Int }
 
-spec fn Sign.from(self) -> Int { if @runs_backward { @landmark.at - @room } else { @landmark.at } }
+spec fn Sign.from(self) -> Int {
+  if @runs_backward { @landmark.at - @room } else { @landmark.at }
+}
 
 spec fn Sign.to(self) -> Int { @from() + @room }
 
@@ -23,7 +25,11 @@ pub fn signs_in(frame: Span, landmarks: [Landmark]) -> List<Sign> {
   // A road's file may have them in any order.
   shown = landmarks.filter(it => frame.from <= it.at <= frame.to).sorted_by(it => it.at)
   List.filled_by(shown.size, i => {
-    Sign { landmark: shown[i], runs_backward: runs_backward(frame, shown, i), room: room_for(frame, shown, i) }
+    Sign {
+      landmark: shown[i],
+      runs_backward: runs_backward(frame, shown, i),
+      room: room_for(frame, shown, i),
+    }
   })
 }
 

@@ -11,7 +11,13 @@ import ./treatment { Layer, Treatment }
 
 pub data Job { span: Span, treatment: Treatment }
 
-pub type Plan { pub readonly pieces: Strip<Condition>, surface: Strip<Spot>, drainage: Strip<Spot>, unfolded_surface: Strip<Spot>, unfolded_drainage: Strip<Spot> }
+pub type Plan {
+  pub readonly pieces: Strip<Condition>,
+  surface: Strip<Spot>,
+  drainage: Strip<Spot>,
+  unfolded_surface: Strip<Spot>,
+  unfolded_drainage: Strip<Spot>,
+}
   // A layer has only its own kinds of work.
   claim every meter in 0..@surface.length { @surface.at(meter)?.work?.layer != :drainage }
   claim every meter in 0..@drainage.length { @drainage.at(meter)?.work?.layer != :surface }

@@ -143,6 +143,11 @@ pub fn added_slowly(project: Project, clause: Clause) -> List<Span> {
   }
 
   (road, added_by) = joined(project, clause.treatment.layer)
-  added = List.filled_by(road.size, meter => if passes.has(added_by[meter]) { road[meter] } else { u8('.') })
+  added = List.filled_by(road.size, meter => if passes.has(added_by[meter]) {
+    road[meter]
+  } else {
+    u8('.')
+  })
+
   runs_of(added, letter_for(clause.treatment))
 }
