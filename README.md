@@ -204,10 +204,18 @@ take each job's cost as given, and working that out is only tested.
 The limits on readings and gravel, such as a depth of at most 500 mm, are checked as a saved road is
 read, and so are its prices, budget and ranking. Its name and landmarks aren't.
 
-Planning time grows with the square of the number of readings. A change took about a fifth of a
-second with 1,800 readings, 0.8 s with 6,000, 1.3 s with 9,000 and 12 s with 30,000. A change to the
-budget doesn't plan the road again, and took 0.15 s with 1,000 jobs and 0.5 s with 5,000. With the
-figure for folding at 1,000, a change took about as long as at 0, or less, up to 30,000 jobs.
+## Speed
+
+Planning time grows with the square of the number of readings. These are the seconds that a change
+to clause 1's number took on the released site, with the example's clauses, in headless Chromium.
+Folding can make it quicker, since it leaves fewer jobs. A change to the budget doesn't plan
+the road again.
+
+| Road | Readings | Folding at 0 | At 201 | At 1,000 |
+|-|-|-|-|-|
+| 60 km | 3,000 | 0.15 | 0.12 | 0.11 |
+| 200 km | 9,800 | 0.8 | 0.7 | 0.5 |
+| 200 km | 29,000 | 6.5 | 3.1 | 2.9 |
 
 ## The code
 

@@ -11,7 +11,8 @@ pub const highest_fold_limit = 1000
 pub type FoldLimit = Int where 0 <= it <= highest_fold_limit
 
 pub fn fold_short_jobs(spots: Strip<Spot>, layer: Layer, limit: FoldLimit) -> Strip<Spot> {
-  require every meter in 0..spots.length {
+  // A plain `require` would be left as a guard, which looks up every meter of the road at each key.
+  proved require every meter in 0..spots.length {
     if spots.at(meter)?.work is some(work) { work.layer == layer }
   }
 
