@@ -66,6 +66,22 @@ It opens on an example, whose road, readings, limits and prices are made up and 
   reach only what was typed there. A field shows the saved figure unless it's being typed in, and
   Undo, Redo or another tab's change ends the typing.
 
+## Typing numbers
+
+A clause's number is whole, from 0 to 500 mm, 100% or 200,000 m. Like the folding figure, it takes
+commas just as the Budget tab does, so `1,000` is taken and `1,00` is refused.
+
+The gravel's settings take spare zeros after the point, as in `5.50` or `7.0`, and nothing is
+rounded. One that's refused is told its limits, and the dialog stays open with nothing saved.
+
+| Setting | Limits |
+|-|-|
+| Width | 2 to 15 m, with one decimal at most |
+| Full gravel depth | a whole number from 50 to 300 mm |
+| Thinnest layer | a whole number from 10 to 200 mm |
+| Extra for compaction | a whole number from 0 to 100% |
+| Tipper load | a whole number from 1 to 30 m³ |
+
 ## Folding short jobs
 
 A job never folds into lighter work, since joining never downgrades. That's so even if a later fold

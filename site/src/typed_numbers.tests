@@ -18,7 +18,7 @@ test "the folding figure and a clause's number take commas, unless they're mispl
 
   tab = open_tab("/")
   enter(tab, folding, "1,000")
-  expect tab.is_visible("Folds in 1,850 m.") and money(tab)[0] == "KSh 4,086,000"
+  expect tab.texts(css(".folding p")) == ["Folds in 1,850 m."] and money(tab)[0] == "KSh 4,086,000"
   expect table_rows(tab, ".work-list").size == 12
   enter(tab, folding, "0")
   enter(tab, "Clause 7 gap", "2,000")
@@ -84,7 +84,7 @@ test "each kind of number in the clauses takes commas just as the Budget tab doe
     digits = "{number}"
     for place in 0..=digits.size {
       for it in ["Budget to spend", field] {
-        enter(tab, it, "7")
+        if tab.value(it) != "7" { enter(tab, it, "7") }
         enter(tab, it, "{digits[..place]},{digits[place..]}")
       }
 
@@ -171,4 +171,5 @@ test "a width may have the decimal mark of the browser's language" {
   tab.type("Width (m)", "6,0")
   tab.click("Save")
   expect totals(tab)[2] == if is_taken { "1,420 m³" } else { "1,301 m³" }
+  expect tab.is_visible(width_refusal) != is_taken
 }

@@ -1,29 +1,31 @@
 // The dialog that describes a road and its gravel, or starts a new road.
+import browser
+import unicode
 import widgets/dialog
 import ../panels/lists
-import ../rules/gravel { Gravelling }
+import ../rules/gravel_entry { GravelEntry }
 import ../rules/project { Project }
 import ../rules/road_entry { RoadEntry }
 import ../state/desk
 
 pub view RoadDialog(is_new: Bool, on.close) {
   var typed = if is_new { RoadEntry {} } else { RoadEntry.of(desk.road) }
-  var gravelling = desk.gravelling
+  var typed_gravel = GravelEntry.of(desk.gravelling)
   var mistake = ""
   var changes_seen = desk.outside_changes
   live title = if is_new { "Start a new road" } else { "Road and gravel" }
 
   fn save() {
     kept = if is_new { desk.project.carried_over() } else { desk.project }
-    road = {
+    (road, gravelling) = {
       desk.warn_if_stale(edit @changes_seen)
-      @typed.read(kept.readings, kept.key_stretches)
+      (@typed.read(kept.readings, kept.key_stretches), @typed_gravel.read(decimal_mark()))
     } catch found {
       @mistake = found.text
       return
     }
 
-    desk.replace(Project { ..kept, road, gravelling: @gravelling })
+    desk.replace(Project { ..kept, road, gravelling })
     if is_new { lists.select(:readings) }
     on.close()
   }
@@ -51,7 +53,7 @@ pub view RoadDialog(is_new: Bool, on.close) {
           value={edit @typed.landmarks}
         ></textarea>
       </label>
-      <GravelFields gravelling={edit @gravelling}/>
+      <GravelFields typed={edit @typed_gravel}/>
       if not @mistake.is_empty() { <p class="alert danger" role="alert">{@mistake}</p> }
       <footer>
         <button type="button" class="ghost" on.click={on.close()}>"Cancel"</button>
@@ -63,23 +65,30 @@ pub view RoadDialog(is_new: Bool, on.close) {
   </dialog.AlertDialog>
 }
 
-view GravelFields(edit gravelling: Gravelling) {
+// This goes by the browser's language, whereas `locale.decimal_mark` goes by the page's.
+fn decimal_mark() -> Text {
+  // Some browsers give a tag that isn't a language's, such as "en-US@posix".
+  style = NumberFormat(navigator.language) catch _ { return "." }
+  unicode.trim_where(style.format(1.5), unicode.is_digit)
+}
+
+view GravelFields(edit typed: GravelEntry) {
   <div class="fields">
-    <label>"Width (m)" <input inputmode="decimal" required value={edit @gravelling.width}/></label>
+    <label>"Width (m)" <input inputmode="decimal" value={edit @typed.width}/></label>
     <label>
       "Full gravel depth (mm)"
-      <input inputmode="numeric" required value={edit @gravelling.full_depth}/>
+      <input inputmode="numeric" value={edit @typed.full_depth}/>
     </label>
     <label>
       "Thinnest layer (mm)"
-      <input inputmode="numeric" required value={edit @gravelling.thinnest_layer}/>
+      <input inputmode="numeric" value={edit @typed.thinnest_layer}/>
     </label>
     <label>
       "Extra for compaction (%)"
-      <input inputmode="numeric" required value={edit @gravelling.allowance}/>
+      <input inputmode="numeric" value={edit @typed.allowance}/>
     </label>
     <label>
-      "Tipper load (m³)" <input inputmode="numeric" required value={edit @gravelling.tipper}/>
+      "Tipper load (m³)" <input inputmode="numeric" value={edit @typed.tipper}/>
     </label>
   </div>
 }

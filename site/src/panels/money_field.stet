@@ -1,6 +1,6 @@
 // A sum of money that may be left blank. As with a clause's number, the plan follows each key.
 import widgets/toasts
-import ../rules/shillings
+import ../rules/whole_number
 import ../state/desk
 
 // `before` is the sum that the plan goes back to while the text isn't a valid one.
@@ -18,7 +18,7 @@ pub view MoneyField(label: Str, sum: Int?, limit: Int, on.change: Int?) {
   fn take_text(text: Str) {
     before = if @editing is some(begun) { begun.before } else { sum }
     @editing = Edit { text, before }
-    typed = if is_refused(text, limit) { before } else { shillings.read(text, limit) }
+    typed = if is_refused(text, limit) { before } else { whole_number.read(text, limit) }
     desk.while_typing(() => on.change(typed))
   }
 
@@ -48,5 +48,5 @@ pub view MoneyField(label: Str, sum: Int?, limit: Int, on.change: Int?) {
 }
 
 fn is_refused(text: Str, limit: Int) -> Bool {
-  not text.is_blank() and shillings.read(text, limit) is none
+  not text.is_blank() and whole_number.read(text, limit) is none
 }

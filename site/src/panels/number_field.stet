@@ -1,6 +1,7 @@
 // A number in a clause. The plan follows each key, since one that waited for the focus to leave
 // would move the page under the next click.
 import widgets/toasts
+import ../rules/whole_number
 import ../state/desk
 
 // `before` is the number that the clause goes back to while the text isn't a valid one.
@@ -56,6 +57,6 @@ pub view NumberField(
 }
 
 fn read(text: Str, limit: Int) -> Int? {
-  number = try text.trim().to_int()
+  number = text.trim().to_int() else return whole_number.read(text, limit)
   if 0 <= number <= limit { number } else { none }
 }

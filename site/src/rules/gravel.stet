@@ -5,11 +5,11 @@ import ./survey { Amount, Condition }
 import ./terms { is_right_order, layer_needed }
 
 pub type Meters = Decimal(1)
-pub type Width = Meters where 2.0 <= it <= 15.0, "Give a width from 2 to 15 m."
-pub type Depth = Int where 50 <= it <= 300, "Give a depth from 50 to 300 mm."
-pub type Thickness = Int where 10 <= it <= 200, "Give a thickness from 10 to 200 mm."
-pub type Percent = Int where 0 <= it <= 100, "Give a percentage from 0 to 100."
-pub type Load = Int where 1 <= it <= 30, "Give a load from 1 to 30 m³."
+pub type Width = Meters where 2.0 <= it <= 15.0
+pub type Depth = Int where 50 <= it <= 300
+pub type Thickness = Int where 10 <= it <= 200
+pub type Percent = Int where 0 <= it <= 100
+pub type Load = Int where 1 <= it <= 30
 
 // New gravel brings the road back to `full_depth`, but a layer under `thinnest_layer` wouldn't
 // bind. Both are in compacted millimeters. `allowance` is how much more it measures loose, and
