@@ -157,6 +157,8 @@ is the surface or the drainage.
 - **A job's gravel is enough** to top up every meter as described above. It's over by less than one
   cubic meter, and its loads by less than one load. The total adds up the jobs' orders.
 - With the figure at 0, folding leaves the plan exactly as the other joining made it.
+- The folding figure never changes the stretches that a clause is found to affect, or the meters
+  that it loses to heavier work. That they're the right ones is only tested.
 - Once jobs of one treatment have shared their minimum, each gap that's left is longer than its two
   jobs lack together. So lengthening never makes them meet, though bridging or folding may join them
   later. That's proved for the jobs of any one stretch between unknown road, heavier work and the
@@ -165,6 +167,9 @@ is the surface or the drainage.
 - A reading gives way only to a later one, or to one of the same day that's at least as bad.
 - A piece that's sound stays sound when its missing readings come in, if the others don't change.
 - The printed strips follow one another from the road's start to its end, and none is over 5 km.
+- Every landmark in view is given a place on its strip. The room for its name starts or ends at its
+  mark, and never leaves the strip, passes another mark or overlaps another name's. It's only tested
+  that a name gets any room, and that it's drawn within it.
 - Planning the road and listing its jobs always end, and never panic. That isn't proved of pricing,
   ranking or funding them.
 
@@ -195,8 +200,8 @@ take each job's cost as given, and working that out is only tested.
 - Which short job is folded first, which of two neighbors takes it, and how many meters count as
   folded. They're compared with the slow model too, and the owner's cases are page tests. The proofs
   alone would allow another order, or the other neighbor.
-- A job's name and notes, and the rows of the download. They're compared with a slow model of the
-  whole plan, on generated surveys.
+- A job's name and notes, the rows of the download, and the meters that a bridging or minimum clause
+  adds. They're compared with a slow model of the whole plan, on generated surveys.
 - Each job's cost and priority, that jobs are funded in that order, and which of the two kinds of
   waiting a job gets. They're compared with a slow model too, and the owner's cases are page tests.
   The proofs alone would allow wrong costs, or funding in another order.
@@ -208,6 +213,12 @@ take each job's cost as given, and working that out is only tested.
 - That no printed strip is split between sheets, and that each job is named, on the example and a
   20 km road, in [test/strips.mjs](test/strips.mjs). A name with no room in its job hangs below it.
   Two such names can overlap if their jobs' middles are under about 60 m apart.
+- That no landmark's name covers another's name or mark. [test/landmarks.mjs](test/landmarks.mjs)
+  measures generated roads at three widths, at four zooms and in print styles.
+- That one survey takes under twice as long on 200 km, folded or not, as it does on 2 km, in
+  [test/speed.mjs](test/speed.mjs).
+- That the fields show what's saved, after generated mixes of typing, the Undo keys and dialogs.
+- Which ways of writing a number are taken, and what a refusal says.
 - That a list of 150 jobs is whole on paper, though the screen draws only the rows in view.
   [test/paper.mjs](test/paper.mjs) prints it to a PDF. Stet prints up to 10,000 rows of a list.
 - That a number stays on one line with its unit, in the jobs' and the clauses' notes.
@@ -238,7 +249,7 @@ the road again.
 In site/src, rules/ has the planner and the readers, with no vars or views. Start at plan.stet.
 state/ has what the page remembers, and diagram/, panels/ and forms/ have the views. The
 scripts in test/ are in JavaScript, since Stet's page tests can't read an element's pixels, see
-where a line breaks, print a PDF or kill the browser.
+where a line breaks, print a PDF, time the built site or kill the browser.
 
 The page uses Stet's look, data tables, dialogs, tabs, menus, toasts, tooltips, shortcuts, range
 slider, uploads, icons and undo, and its sortable list for the ranking. It leaves these parts:
