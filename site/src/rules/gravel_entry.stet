@@ -23,7 +23,7 @@ pub fn GravelEntry.of(gravelling: Gravelling) -> GravelEntry {
 
 // `mark` is the decimal mark of the person's language, which is taken as well as a point.
 pub fn GravelEntry.read(self, mark: Str) -> Gravelling fails Mistake {
-  some(some(width)) = read_decimal<Meters>(@width, mark).map(it => Width.of(it))
+  some(some(width)) = Meters.read(respelled(@width, mark)).map(it => Width.of(it))
     else fail Mistake { text: "The width has to be from 2 to 15 m, with one decimal at most." }
   some(some(full_depth)) = read_whole(@full_depth, mark).map(it => Depth.of(it))
     else fail Mistake { text: "The full gravel depth has to be a whole number from 50 to 300 mm." }
@@ -37,12 +37,13 @@ pub fn GravelEntry.read(self, mark: Str) -> Gravelling fails Mistake {
   Gravelling { width, full_depth, thinnest_layer, allowance, tipper }
 }
 
+// Reading a Decimal takes spare zeros after the point, and never rounds.
 type Whole = Decimal(0)
 
-fn read_whole(typed: Str, mark: Str) -> Int? { read_decimal<Whole>(typed, mark)?.units }
+fn read_whole(typed: Str, mark: Str) -> Int? { Whole.read(respelled(typed, mark))?.units }
 
-// This takes spare zeros after the point, and the digits of any script, but never rounds.
-fn read_decimal<D: Decimal>(typed: Str, mark: Str) -> D? {
+// Writes a number with a point and the digits 0 to 9, whatever script it was typed in.
+fn respelled(typed: Str, mark: Str) -> Text {
   var plain = ""
   for letter in unicode.trim(typed).replace(mark, ".").chars {
     if unicode.digit_value(letter) is some(digit) {
@@ -52,7 +53,7 @@ fn read_decimal<D: Decimal>(typed: Str, mark: Str) -> D? {
     }
   }
 
-  D.read(plain)
+  plain
 }
 
 expect read_whole(" ٧٫٠ ", "٫") == 7 and read_whole("70", ".") == 70
