@@ -1,7 +1,7 @@
-// The owner's cases of short jobs that are folded in, read back from the page.
-import csv
+// Folding as the page shows it: the figure, and the jobs, notes and costs that follow from it.
 import test_tabs { BrowserTab, css, open_tab }
 import time
+import ./page_steps { choose_from_menu, download_jobs, enter, open_file, start_new_road }
 import ./rules/example { example_project }
 import ./rules/fixtures { example_before_budgets, reading }
 import ./rules/folding { FoldLimit }
@@ -16,19 +16,9 @@ with test_tabs
 
 const field = "Fold in jobs shorter than"
 
-fn enter(tab: BrowserTab, text: Str) {
-  tab.type(field, text)
-  tab.press("tab")
-}
-
 fn effect(tab: BrowserTab) -> List<Text> { tab.texts(css(".folding p")) }
 
-// The download's rows for jobs.
-fn download(tab: BrowserTab) -> List<Text> {
-  tab.click("Download the work list")
-  file = tab.downloads().last() else panic("nothing was downloaded")
-  csv.rows(file.text(), ',')[1..].filter(row => not row[0].is_empty()).map(row => row.join(","))
-}
+fn download(tab: BrowserTab) -> List<Text> { download_jobs(tab).map(cells => cells.join(",")) }
 
 table fault(work: Treatment, from: Meter, to: Meter) -> Reading {
   :light_grading   | _ | _ => reading(:ruts, from, to, 30)
@@ -63,10 +53,10 @@ test "the example is unchanged at 200, and its three jobs of 200 m are folded in
   tab = open_tab("/")
   before = download(tab)
   expect tab.value(field) == "0" and before.size == 18
-  enter(tab, "200")
+  enter(tab, field, "200")
   expect download(tab) == before and effect(tab) == ["Folds in nothing on this road."]
 
-  enter(tab, "201")
+  enter(tab, field, "201")
   rows = download(tab)
   expect rows.size == 15 and effect(tab) == ["Folds in 600 m."]
   expect rows.has(
@@ -82,7 +72,7 @@ test "at 351 the example's ditches fold too, and what was bridged counts only as
   set_time_limit(120s)
 
   tab = open_tab("/")
-  enter(tab, "351")
+  enter(tab, field, "351")
   rows = download(tab)
   expect rows.size == 13 and effect(tab) == ["Folds in 1,250 m."]
   for start in [
@@ -104,7 +94,7 @@ test "a clause counts and outlines the meters that it added, even if they were f
 
   tab = open_tab("/")
   for figure in ["0", "201", "351", "1000"] {
-    enter(tab, figure)
+    enter(tab, field, figure)
     expect tab.texts(css(".effect"))[6..]
       == [160, 80, 180, 200, 250, 170, 140].map(meters => "Adds {meters} m.")
 
@@ -152,7 +142,7 @@ test "a job that's still short after a fold is folded in turn, and each meter co
     "S2|New gravel|0+210|0+500|290 m|220 m³|32||2||",
   ]
 
-  enter(tab, "111")
+  enter(tab, field, "111")
   expect listed(tab) == ["S1|New gravel|0+100|0+500|400 m|277 m³|40|Folds in 110 m.|1||"]
   expect effect(tab) == ["Folds in 110 m."]
 }
@@ -184,7 +174,7 @@ test "a figure that's refused is told its limits, and stays as it was" {
   tab.press("tab")
   expect tab.is_visible("“{field}” has to be a whole number, from 0 to 1,000.")
   expect tab.value(field) == "70" and tab.is_disabled("Undo")
-  enter(tab, "1000")
+  enter(tab, field, "1000")
   expect tab.value(field) == "1000"
 }
 
@@ -201,30 +191,18 @@ test "a typed figure is one step of Undo, and is kept after a reload" {
   expect tab.value(field) == "201" and download(tab).size == 15
 }
 
-fn open_file(tab: BrowserTab, contents: [u8]) {
-  tab.click("Project")
-  tab.click("Open a road")
-  tab.add_file("road.json", "application/json", contents)
-  tab.drop_files(css(".drop-zone"), ["road.json"])
-}
-
 test "a file and a new road keep the figure, and an older file has 0" {
   set_time_limit(120s)
 
   office = open_tab("/")
-  enter(office, "201")
-  office.click("Project")
-  office.click("Save to a file")
+  enter(office, field, "201")
+  choose_from_menu(office, "Save to a file")
 
   tab = open_tab("/", browser: "phone")
   open_file(tab, office.downloads()[0].body)
   expect tab.value(field) == "201" and download(tab).size == 15
 
-  tab.click("Project")
-  tab.click("Start a new road")
-  tab.type("Name", "Ridge road")
-  tab.type("Length", "3 km")
-  tab.click("Start the road")
+  start_new_road(tab, length: "3 km")
   expect tab.texts(css("h1")) == ["Ridge road"] and tab.value(field) == "201"
 
   open_file(office, example_before_budgets)

@@ -1,4 +1,5 @@
 import test_tabs { css, open_blank_tab, open_tab, role }
+import ./page_steps { choose_from_menu }
 import ./rules/fixtures { reading }
 import ./rules/prices { Prices, Rate }
 import ./rules/project { Project, Road }
@@ -82,8 +83,7 @@ test "a printout has the whole road and the work list, and no controls" {
   tab = open_test_road()
   tab.click("Zoom in")
   tab.click(role(:tab, "Readings"))
-  tab.click("Project")
-  tab.click("Print the plan")
+  choose_from_menu(tab, "Print the plan")
   expect tab.is_visible("Undo") and tab.is_visible("Clause 1 treatment")
   tab.set_printing(true)
   expect tab.is_visible(css(".work-list")) and tab.is_visible(css(".tick span", text: "1+000"))

@@ -1,5 +1,5 @@
-import csv
 import test_tabs { css, role }
+import ./page_steps { choose_from_menu, download_work_list }
 import ./rules/example { example_project }
 import ./rules/fixtures { reading }
 import ./rules/project { Project, Road }
@@ -63,8 +63,7 @@ test "a list too long to draw at once is whole on paper, with its unknown stretc
   tab = open_project(road_of_many_jobs())
   expect 0 < table_rows(tab, ".work-list").size < many
   tab.click(role(:tab, "Readings"))
-  tab.click("Project")
-  tab.click("Print the plan")
+  choose_from_menu(tab, "Print the plan")
   tab.set_printing(true)
 
   // Each job is 20 m × 0.14 m × 5.5 m × 1.25 = 19.25 m³.
@@ -85,8 +84,7 @@ test "a list too long to draw at once is whole on paper, with its unknown stretc
 
 test "a list too long to draw at once is whole in its download" {
   tab = open_project(road_of_many_jobs())
-  tab.click("Download the work list")
-  rows = csv.rows(tab.downloads()[0].text(), ',')[1..]
+  rows = download_work_list(tab)
   expect rows.map(row => row[..4].join("|"))
     == List.filled_by(many, i => "S{i + 1}|New gravel|{i * 100}|{i * 100 + 20}")
       + List.filled_by(many, i => "|Surface unknown|{i * 100 + 90}|{i * 100 + 100}")

@@ -1,6 +1,6 @@
-// The owner's cases of jobs that share a minimum, read back from the page.
-import csv
+// Short jobs that lie close together share one minimum length. These read that back from the page.
 import test_tabs { BrowserTab, css }
+import ./page_steps { download_work_list }
 import ./rules/clauses { Clause }
 import ./rules/fixtures { bridge, choose, minimum, reading }
 import ./rules/gravel { Gravelling }
@@ -49,8 +49,7 @@ test "two small patches share one minimum, and the gap counts as lengthened ever
   expect tab.texts(css(".outcome > *"))[..2]
     == ["S1: New gravel", "This lengthens a short job. By itself it is sound. Lay 75 mm."]
 
-  tab.click("Download the work list")
-  expect csv.rows(tab.downloads()[0].text(), ',')[1..].map(row => row.join("|"))
+  expect download_work_list(tab).map(row => row.join("|"))
     == ["S1|New gravel|915|1215|300|161|23|Lengthened by 280 m.|1||"]
 }
 

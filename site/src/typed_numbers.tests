@@ -1,17 +1,13 @@
 // The ways that a number may be written, in the clauses and in the gravel's settings.
 import json
 import test_tabs { BrowserTab, css, open_blank_tab, open_tab, role }
+import ./page_steps { enter, fill_in_new_road }
 import ./rules/project { Project }
 import ./test_road { money, open_test_road, table_rows, totals }
 
 with test_tabs
 
 const folding = "Fold in jobs shorter than"
-
-fn enter(tab: BrowserTab, field: Str, text: Str) {
-  tab.type(field, text)
-  tab.press("tab")
-}
 
 test "the folding figure and a clause's number take commas, unless they're misplaced" {
   set_time_limit(120s)
@@ -123,10 +119,7 @@ fn open_road_dialog(tab: BrowserTab, is_new: Bool) -> Text {
     return "Save"
   }
 
-  tab.click("Project")
-  tab.click("Start a new road")
-  tab.type("Name", "Ridge road")
-  tab.type("Length", "500")
+  fill_in_new_road(tab)
   "Start the road"
 }
 

@@ -1,4 +1,5 @@
 import test_tabs { BrowserTab, css, open_tab }
+import ../page_steps { choose_from_menu }
 
 with test_tabs
 
@@ -28,8 +29,7 @@ test "landmarks near a strip's end don't hide those before them, on the screen o
   add_landmarks(tab, "8+100 Church\n4+150 Culvert")
   expect_apart(tab, ".diagram > .lanes", 8)
 
-  tab.click("Project")
-  tab.click("Print the plan")
+  choose_from_menu(tab, "Print the plan")
   tab.set_printing(true)
   expect_apart(tab, ".printed-strip:first-of-type", 4)
   expect_apart(tab, ".printed-strip:last-of-type", 4)

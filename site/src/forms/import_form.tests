@@ -1,15 +1,11 @@
-import test_tabs { BrowserTab, css, role }
+import test_tabs { css, role }
+import ../page_steps { open_import }
 import ../rules/project { Project }
 import ../test_road { open_project, open_test_road, test_project, totals }
 
 with test_tabs
 
 const box = css("textarea")
-
-fn open_import(tab: BrowserTab) {
-  tab.click(role(:tab, "Readings"))
-  tab.click("Import")
-}
 
 test "a downloaded survey can be imported onto an empty road, and only once" {
   first = open_test_road()

@@ -1,21 +1,14 @@
 import json
-import test_tabs { BrowserTab, css, open_tab, role }
+import test_tabs { css, open_tab }
+import ../page_steps { choose_from_menu, open_file, open_import }
 import ../rules/survey_sheet
 import ../test_road { open_test_road, test_project, totals }
 
 with test_tabs
 
-fn open_file(tab: BrowserTab, contents: [u8]) {
-  tab.click("Project")
-  tab.click("Open a road")
-  tab.add_file("road.json", "application/json", contents)
-  tab.drop_files(css(".drop-zone"), ["road.json"])
-}
-
 test "a road that's saved to a file opens in another browser" {
   office = open_test_road()
-  office.click("Project")
-  office.click("Save to a file")
+  choose_from_menu(office, "Save to a file")
   file = office.downloads()[0]
   expect file.name == "Test road.json"
 
@@ -51,8 +44,7 @@ test "a road that was saved with a short year still opens" {
 
 test "the example can be opened again, and that can be undone" {
   tab = open_test_road()
-  tab.click("Project")
-  tab.click("Open a road")
+  choose_from_menu(tab, "Open a road")
   tab.click("Open the example")
   expect totals(tab)[2] == "1,301 m³"
   tab.click("Undo")
@@ -75,13 +67,7 @@ test "each place that takes a dropped file takes just one, and says so" {
   project = test_project()
   contents = if is_import { survey_sheet.write(project.readings) } else { json.encode(project) }
   for name in names { tab.add_file(name, "text/plain", contents) }
-  steps = if is_import {
-    [role(:tab, "Readings"), "Import"]
-  } else {
-    [Text("Project"), "Open a road"]
-  }
-
-  for step in steps { tab.click(step) }
+  if is_import { open_import(tab) } else { choose_from_menu(tab, "Open a road") }
   tab.drop_files(css(".drop-zone"), names)
 
   was_read = if is_import { tab.is_enabled("Add the readings") } else { tab.is_enabled("Undo") }

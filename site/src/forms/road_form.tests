@@ -1,4 +1,5 @@
 import test_tabs { BrowserTab, css, open_tab }
+import ../page_steps { fill_in_new_road, start_new_road }
 import ../rules/project { Project }
 import ../rules/span { Span }
 import ../test_road { drawn, open_project, open_test_road, test_project, totals }
@@ -67,11 +68,7 @@ test "a width that's blank or out of range keeps the dialog open" {
 
 test "a new road keeps the clauses, and asks for readings" {
   tab = open_test_road()
-  tab.click("Project")
-  tab.click("Start a new road")
-  tab.type("Name", "Ridge road")
-  tab.type("Length", "500")
-  tab.click("Start the road")
+  start_new_road(tab)
   expect tab.texts(css("h1")) == ["Ridge road"] and tab.count(css(".clause")) == 8
   expect drawn(tab, ".jobs.surface") == ["unknown 0-1000"]
   expect tab.is_visible("Add a reading")
@@ -81,9 +78,7 @@ test "a new road keeps the clauses, and asks for readings" {
 
 test "a new road can be 200 km long, and a longer one is told the limit" {
   tab = open_test_road()
-  tab.click("Project")
-  tab.click("Start a new road")
-  tab.type("Name", "Ridge road")
+  fill_in_new_road(tab)
   for (length, said) in [
     ("201 km", "A road can be at most 200 km long."),
     ("200+001", "A road can be at most 200 km long."),

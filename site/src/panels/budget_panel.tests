@@ -1,7 +1,7 @@
-// The owner's cases, which each start from the example.
-import csv
+// The Budget tab, and the costs, priorities and statuses that it gives the example's jobs.
 import test_tabs { BrowserTab, css, open_tab, role }
 import time
+import ../page_steps { add_key_stretch, download_jobs, enter, open_file, start_new_road }
 import ../rules/example { example_project }
 import ../rules/fixtures { example_before_budgets, reading }
 import ../rules/survey { Reading }
@@ -12,10 +12,9 @@ with test_tabs
 const budget = "Budget to spend"
 const usual_order = "D5 D3 D4 D1 D2 D6 S7 S5 S3 S9 S11 S10 S2 S6 S1 S12 S4 S8"
 
-fn enter(tab: BrowserTab, field: Str, text: Str) {
+fn set_figure(tab: BrowserTab, field: Str, text: Str) {
   tab.click(role(:tab, "Budget"))
-  tab.type(field, text)
-  tab.press("tab")
+  enter(tab, field, text)
 }
 
 data Row { name: Text, cost: Text, status: Text }
@@ -23,10 +22,7 @@ data Row { name: Text, cost: Text, status: Text }
 // The download's jobs, by priority.
 fn jobs(tab: BrowserTab) -> List<Row> {
   tab.click(role(:tab, "Work list"))
-  tab.click("Download the work list")
-  file = tab.downloads().last() else panic("nothing was downloaded")
-  csv.rows(file.text(), ',')[1..]
-    .filter(cells => not cells[0].is_empty())
+  download_jobs(tab)
     .sorted_by(cells => cells[8].to_int() else panic("a job has no priority"))
     .map(cells => Row { name: cells[0], cost: cells[9], status: cells[10] })
 }
@@ -39,8 +35,8 @@ test "a blank rate leaves its jobs unpriced and their gravel waiting, but a rate
   set_time_limit(120s)
 
   tab = open_tab("/")
-  enter(tab, budget, "5,000,000")
-  enter(tab, "Ditch recutting per meter", "")
+  set_figure(tab, budget, "5,000,000")
+  set_figure(tab, "Ditch recutting per meter", "")
   blank = jobs(tab)
   expect that_are("Not priced", blank) == "D5 D3"
   expect names(blank.filter(row => row.cost == "")) == "D5 D3"
@@ -49,8 +45,8 @@ test "a blank rate leaves its jobs unpriced and their gravel waiting, but a rate
   expect money(tab) == ["KSh 2,638,500", "KSh 1,649,500", "KSh 989,000", "KSh 3,350,500", "735 m³"]
   expect tab.texts(css(".money .warning")) == ["2 jobs not priced", "2 jobs not priced"]
 
-  enter(tab, "Ditch recutting per meter", "0")
-  enter(tab, budget, "0")
+  set_figure(tab, "Ditch recutting per meter", "0")
+  set_figure(tab, budget, "0")
   free = jobs(tab)
   expect that_are("Funded", free) == "D5 D3" and free.count(row => row.status == "Waiting") == 16
 }
@@ -60,7 +56,7 @@ test "a blank budget keeps the priorities and costs but gives no status, and one
 
   tab = open_tab("/")
   before = jobs(tab)
-  enter(tab, budget, "")
+  set_figure(tab, budget, "")
   expect names(before) == usual_order and jobs(tab) == before.map(row => Row { ..row, status: "" })
   expect money(tab) == ["KSh 2,888,500"] and tab.count(css(".unfunded")) == 0
   tab.click("Undo")
@@ -71,7 +67,7 @@ test "the plan follows each key of a figure, with or without commas, and it's sa
   set_time_limit(120s)
 
   tab = open_tab("/")
-  enter(tab, budget, "")
+  set_figure(tab, budget, "")
   tab.focus(budget)
   for key in each("1800000", "1,800,000").chars { tab.press("{key}") }
   expect money(tab)[3] == "KSh 214,000"
@@ -124,7 +120,7 @@ test "two tabs keep each other's figures" {
   (first, second) = (open_tab("/"), open_tab("/"))
   first.click(role(:tab, "Budget"))
   first.type(budget, "3")
-  enter(second, "Gravel per loose m³", "0")
+  set_figure(second, "Gravel per loose m³", "0")
   first.type(budget, "3,000,000")
   expect money(second)[..4] == ["KSh 937,000", "KSh 937,000", "KSh 0", "KSh 2,063,000"]
   expect money(first) == money(second)
@@ -136,25 +132,17 @@ fn rank_gravel_first(tab: BrowserTab) {
   for key in ["up", "up", "up", "space"] { tab.press(key) }
 }
 
-fn add_key_stretch(tab: BrowserTab, from: Str, to: Str) {
-  tab.click(role(:tab, "Budget"))
-  tab.click(role(:button, "Add a key stretch"))
-  tab.type("From", from)
-  tab.type("To", to)
-  tab.click("Save")
-}
-
 test "gravel at the top of the ranking is funded with its drainage, or waits for it" {
   set_time_limit(120s)
 
   tab = open_tab("/")
   rank_gravel_first(tab)
-  enter(tab, budget, "1,114,000")
+  set_figure(tab, budget, "1,114,000")
   exact = jobs(tab)
   expect that_are("Funded", exact) == "S10 D5" and names(exact[..4]) == "S10 S2 S6 D5"
   expect money(tab)[3] == "KSh 0"
 
-  enter(tab, budget, "1,113,999")
+  set_figure(tab, budget, "1,113,999")
   short = jobs(tab)
   expect that_are("Waiting for drainage", short) == "S10"
   expect that_are("Funded", short) == "S2 D4 D1 D2 D6 S7 S4"
@@ -168,7 +156,7 @@ test "a key stretch puts first just the jobs that share a meter with it" {
   set_time_limit(120s)
 
   tab = open_tab("/")
-  enter(tab, budget, "354,000")
+  set_figure(tab, budget, "354,000")
   add_key_stretch(tab, "3+300", "3+400")
   touching = jobs(tab)
   expect touching[0].name == "S6" and that_are("Funded", touching) == "S6"
@@ -206,21 +194,16 @@ test "a file keeps all of the tab, and a new road only the rates, price and rank
 
   office = open_tab("/")
   rank_gravel_first(office)
-  enter(office, budget, "354,000")
+  set_figure(office, budget, "354,000")
   add_key_stretch(office, "3+299", "3+400")
   for step in ["Road and gravel", "Save", "Project", "Save to a file"] { office.click(step) }
 
   tab = open_tab("/", browser: "phone")
-  for step in ["Project", "Open a road"] { tab.click(step) }
-  tab.add_file("road.json", "application/json", office.downloads()[0].body)
-  tab.drop_files(css(".drop-zone"), ["road.json"])
+  open_file(tab, office.downloads()[0].body)
   expect jobs(tab) == jobs(office) and names(jobs(tab)[..3]) == "S6 D3 S10"
   expect money(tab)[1] == "KSh 354,000"
 
-  for step in ["Project", "Start a new road"] { tab.click(step) }
-  tab.type("Name", "Ridge road")
-  tab.type("Length", "500")
-  tab.click("Start the road")
+  start_new_road(tab)
   tab.click(role(:tab, "Budget"))
   expect Treatment.all.map(work => tab.value("{work.label} per meter"))
     == ["40", "120", "200", "60", "250"]

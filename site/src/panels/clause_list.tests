@@ -1,12 +1,8 @@
 import test_tabs { BrowserTab, css, open_tab }
+import ../page_steps { enter }
 import ../test_road { drawn, open_test_road, totals }
 
 with test_tabs
-
-fn enter(tab: BrowserTab, field: Str, text: Str) {
-  tab.type(field, text)
-  tab.press("tab")
-}
 
 fn gravel_jobs(tab: BrowserTab) -> List<Text> {
   drawn(tab, ".jobs.surface").filter(block => block.starts_with("new_gravel"))

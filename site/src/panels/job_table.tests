@@ -1,5 +1,5 @@
-import csv
 import test_tabs { css, open_tab }
+import ../page_steps { download_work_list }
 import ../rules/clauses { Clause }
 import ../rules/fixtures { reading }
 import ../rules/project { Project }
@@ -40,12 +40,10 @@ test "priorities sort as numbers, and the download keeps its order and has plain
 
 test "the downloaded list has the same jobs, in plain meters" {
   tab = open_test_road()
-  tab.click("Download the work list")
-  file = tab.downloads()[0]
-  rows = csv.rows(file.text(), ',')
-  expect file.name == "Test road work list.csv" and rows.size == 9
-  expect rows[1].join("|") == "S1|New gravel|100|400|300|219|32|Bridges 40 m.|4||"
-  expect rows[3].join("|")
+  rows = download_work_list(tab)
+  expect tab.downloads()[0].name == "Test road work list.csv" and rows.size == 8
+  expect rows[0].join("|") == "S1|New gravel|100|400|300|219|32|Bridges 40 m.|4||"
+  expect rows[2].join("|")
     == "D2|Ditch cleaning|300|800|500|||Lengthened by 450 m. No room to reach its minimum.|2||"
 }
 
@@ -53,8 +51,7 @@ test "the list and its download both name the stretches that are unknown" {
   tab = open_test_road()
   expect tab.texts(css(".unknown-note"))
     == ["Surface unknown: 0+950 to 1+000", "Drainage unknown: 0+800 to 1+000"]
-  tab.click("Download the work list")
-  expect csv.rows(tab.downloads()[0].text(), ',')[7..].map(row => row.join("|")) == [
+  expect download_work_list(tab)[6..].map(row => row.join("|")) == [
     "|Surface unknown|950|1000|50|||Survey this.|||",
     "|Drainage unknown|800|1000|200|||Survey this.|||",
   ]
@@ -67,8 +64,7 @@ test "every unknown stretch is named, however short, and not just a layer's firs
     "Drainage unknown: 0+000 to 0+100, 0+300 to 0+600, 0+800 to 1+000",
   ]
 
-  tab.click("Download the work list")
-  expect csv.rows(tab.downloads()[0].text(), ',')[1..].map(row => row[..5].join("|")) == [
+  expect download_work_list(tab).map(row => row[..5].join("|")) == [
     "S1|Heavy grading|200|300|100",
     "|Surface unknown|0|50|50",
     "|Surface unknown|400|500|100",
@@ -90,8 +86,7 @@ test "an empty list says why it's empty" {
 test "a road with no jobs can still hand over its unknown stretches" {
   tab = open_project(Project { ..test_project(), clauses: [] })
   expect tab.is_enabled("Download the work list")
-  tab.click("Download the work list")
-  expect csv.rows(tab.downloads()[0].text(), ',')[1..].map(row => row[1..4].join("|"))
+  expect download_work_list(tab).map(row => row[1..4].join("|"))
     == ["Surface unknown|900|1000", "Drainage unknown|800|1000"]
 }
 
@@ -103,9 +98,8 @@ test "the download has a row for all that the list shows, with or without jobs o
   clauses = each(List<Clause>(), test_project().clauses)
   tab = open_project(Project { ..test_project(), readings, clauses })
   expect tab.is_enabled("Download the work list")
-  tab.click("Download the work list")
 
   // Each layer of these roads is unknown in one stretch at most.
   shown = tab.count(css(".work-list td b")) + tab.count(css(".unknown-note"))
-  expect csv.rows(tab.downloads()[0].text(), ',')[1..].size == shown
+  expect download_work_list(tab).size == shown
 }

@@ -1,5 +1,6 @@
 import json
 import test_tabs { BrowserTab, css, open_tab, role }
+import ../page_steps { fill_in_new_road, start_new_road }
 import ../test_road { open_test_road, test_project, totals }
 
 with test_tabs
@@ -43,12 +44,7 @@ fn fill_in(tab: BrowserTab, form: Form) {
       tab.click("Road and gravel")
       tab.type("Name", "Ridge road")
     }
-    :new_road => {
-      tab.click("Project")
-      tab.click("Start a new road")
-      tab.type("Name", "Ridge road")
-      tab.type("Length", "500")
-    }
+    :new_road => fill_in_new_road(tab)
     :reading | :next_reading => {
       tab.click("Add a reading")
       for (field, text) in [("From", "0"), ("To", "50"), ("Reading (mm)", "20")] {
@@ -78,11 +74,7 @@ test "a form warns once before it changes a road that it wasn't filled in for" {
   tab = open_test_road()
   fill_in(tab, form)
   other = open_tab("/")
-  other.click("Project")
-  other.click("Start a new road")
-  other.type("Name", "Valley road")
-  other.type("Length", "2 km")
-  other.click("Start the road")
+  start_new_road(other, name: "Valley road", length: "2 km")
   saved = other.stored(:unsent, "gravel-road")
 
   tab.click(form.button)
