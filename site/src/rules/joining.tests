@@ -1,52 +1,10 @@
-// These tests draw a road in the letters of slow_joining.tests. A capital is work on road that's
-// only partly surveyed, and an exclamation mark is unknown road that has one good reading.
-import ./fixtures { bridge, choose, minimum }
+// These tests draw a road in the letters of lettered_road.tests.
+import ./fixtures { bridge, minimum }
+import ./lettered_road { lettered_clauses, letters_of, spots_of }
 import ./slow_joining { bridge_slowly, heaviest_first, lengthen_slowly, letter_for, share_slowly }
-import ./survey { Condition }
-
-table condition_of(letter: Char) -> Condition {
-  'l'  => Condition { gravel: 100, ruts: 30 }
-  'h'  => Condition { gravel: 100, ruts: 60 }
-  'g'  => Condition { gravel: 10, ruts: 0 }
-  'c'  => Condition { gravel: 100, ditches: 40 }
-  'r'  => Condition { gravel: 100, ditches: 80 }
-  'L'  => Condition { ruts: 30 }
-  'H'  => Condition { ruts: 60 }
-  'G'  => Condition { gravel: 10 }
-  'C'  => Condition { ditches: 40 }
-  'R'  => Condition { gravel: 0 }
-  '.'  => Condition { gravel: 100, ruts: 0, ditches: 0 }
-  '!'  => Condition { gravel: 100 }
-  else => Condition {}
-}
-
-fn letter_of(spot: Spot) -> Text {
-  if spot.verdict.is_unknown() {
-    return if spot.condition == Condition {} { "?" } else { "!" }
-  }
-
-  letter = "{Char(spot.work.map(letter_for) else '.')}"
-  if spot.verdict.is_surveyed { letter } else { letter.upper_ascii() }
-}
 
 fn joined(road: Str, joins: List<Clause>, layer: Layer = :surface) -> Text {
-  clauses = joins + [
-    choose(:light_grading, :ruts, :at_least, 25),
-    choose(:heavy_grading, :ruts, :at_least, 50),
-    choose(:new_gravel, :gravel, :under, 50),
-    choose(:ditch_cleaning, :ditches, :at_least, 30),
-    choose(:ditch_recutting, :ditches, :at_least, 75),
-    // Drainage can only be partly surveyed if one of its clauses tests the surface.
-    choose(:ditch_recutting, :gravel, :under, 5),
-  ]
-
-  var pieces = Strip<Spot>.new()
-  for letter in road.chars {
-    pieces.extend(pieces.length + 1, Spot(clauses, layer, condition_of(letter)))
-  }
-
-  spots = join(pieces, clauses, layer)
-  spots.bands.map(band => letter_of(band.value).repeat(band.span.length())).join("")
+  letters_of(join(spots_of(road, layer), joins + lettered_clauses(), layer))
 }
 
 test "with no joining clauses, nothing is added" { expect joined("l.l.hg?g", []) == "l.l.hg?g" }
@@ -141,7 +99,7 @@ type Letter = Int where 0 <= it <= 9
 type Length = Int where 0 <= it <= 8
 
 // Sound road comes up more often than the rest, so that there's room to join.
-table letters_of(layer: Layer) -> Str {
+table roomy_mix(layer: Layer) -> Str {
   :surface  => "lhg.?LHG!."
   :drainage => "crc.?CR.!."
 }
@@ -165,7 +123,7 @@ test "joining agrees with the slow model" (
 
   clauses = joins.flat_map(((work, (gap, length))) => [bridge(work, gap), minimum(work, length)])
   for layer in Layer.all {
-    letters = letters_of(layer)
+    letters = roomy_mix(layer)
     road = runs.map(((letter, count)) => "{Char(letters[letter])}".repeat(count)).join("")
     var expected = road.lower_ascii().replace("!", "?").into_bytes()
     for (work, (gap, length)) in joins {
