@@ -88,6 +88,11 @@ class Tab {
     Object.assign(this, { address, send });
   }
 
+  async resize(width, height) {
+    const screen = { width, height, deviceScaleFactor: 1, mobile: false };
+    await this.send("Emulation.setDeviceMetricsOverride", screen);
+  }
+
   // Opens the page on a project, which it finds in plain storage until it has saved a change.
   async open(project) {
     const source = `localStorage["gravel-road"] = ${JSON.stringify(JSON.stringify(project))}`;

@@ -5,11 +5,10 @@ import assert from "node:assert/strict";
 import { setTimeout as sleep } from "node:timers/promises";
 import { withTab } from "./chromium.mjs";
 
-const wide = { width: 1400, height: 900, deviceScaleFactor: 1, mobile: false };
 const countClauses = () => document.querySelectorAll(".clause").length;
 
 async function openBesideClauses(tab) {
-  await tab.send("Emulation.setDeviceMetricsOverride", wide);
+  await tab.resize(1400, 900);
   await tab.load();
 }
 

@@ -71,8 +71,7 @@ function checkStrip({ track, caption, shown }, road) {
 await withTab(async (tab) => {
   for (let seed = 1; seed <= 24; seed++) {
     const width = [1440, 965, 360][seed % 3];
-    const screen = { width, height: 900, deviceScaleFactor: 1, mobile: false };
-    await tab.send("Emulation.setDeviceMetricsOverride", screen);
+    await tab.resize(width, 900);
     await tab.send("Emulation.setEmulatedMedia", { media: "screen" });
     const crowded = crowdedRoad(seed);
     await tab.open(crowded);

@@ -127,8 +127,7 @@ async function checkOneMeter(picture) {
 }
 
 await withTab(async (tab) => {
-  const screen = { width: 1280, height: 1600, deviceScaleFactor: 1, mobile: false };
-  await tab.send("Emulation.setDeviceMetricsOverride", screen);
+  await tab.resize(1280, 1600);
   const checks = [[everyTone, checkTones], [oneUnknownMeter, checkOneMeter], [noneFunded, checkUnfunded]];
   for (const [road, check] of checks) {
     await tab.open(road);

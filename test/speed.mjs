@@ -47,8 +47,7 @@ async function quickestChange(tab) {
 }
 
 await withTab(async (tab) => {
-  const screen = { width: 1440, height: 900, deviceScaleFactor: 1, mobile: false };
-  await tab.send("Emulation.setDeviceMetricsOverride", screen);
+  await tab.resize(1440, 900);
   const roads = [surveyedRoad(4, 0), surveyedRoad(400, 0), surveyedRoad(400, 1000)];
   const times = roads.map(() => Infinity);
   for (let round = 0; round < 3; round++) {

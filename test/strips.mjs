@@ -63,8 +63,7 @@ async function check(tab, strips, jobs) {
   assert.deepEqual(await sheetsOfEachStrip(tab), Array(strips).fill(1));
 
   // This is as wide as a sheet of Letter is between its margins.
-  const sheet = { width: 965, height: 700, deviceScaleFactor: 1, mobile: false };
-  await tab.send("Emulation.setDeviceMetricsOverride", sheet);
+  await tab.resize(965, 700);
   assert.deepEqual(await tab.run(printFromTheMenu), [strips, jobs]);
   await tab.send("Emulation.setEmulatedMedia", { media: "print" });
   assert.equal(await tab.run(countReadableNames), jobs);

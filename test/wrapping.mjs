@@ -28,8 +28,7 @@ const notes = { "Work list": ".work-list td :is(.muted, .warning)", Clauses: ".c
 await withTab(async (tab) => {
   await tab.load();
   for (const width of [1280, 1240, 1024, 834, 820, 700, 360]) {
-    const screen = { width, height: 4000, deviceScaleFactor: 1, mobile: false };
-    await tab.send("Emulation.setDeviceMetricsOverride", screen);
+    await tab.resize(width, 4000);
     await tab.run(() => new Promise((drawn) => requestAnimationFrame(() => setTimeout(drawn))));
 
     for (const [title, selector] of Object.entries(notes)) {
