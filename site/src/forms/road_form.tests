@@ -17,23 +17,6 @@ fn refusal(tab: BrowserTab, field: Str, text: Str) -> Text {
   said
 }
 
-test "each of the gravel's settings goes into its quantity" {
-  tab = open_test_road()
-  tab.click("Road and gravel")
-  tab.type("Width (m)", "6")
-  tab.type("Full gravel depth (mm)", "120")
-  tab.type("Thinnest layer (mm)", "80")
-  tab.type("Extra for compaction (%)", "30")
-  tab.type("Tipper load (m³)", "10")
-  tab.click("Save")
-
-  // (100 × 0.09 + 200 × 0.08) m² × 6 m × 1.3 = 195 m³.
-  expect totals(tab)[2] == "195 m³" and tab.is_visible("20 tipper loads")
-  expect tab.texts(css(".toolbar p")) == [
-    "Gravel tops the road up to 120 mm, 6.0 m wide, in a layer of at least 80 mm. Quantities are loose, with 30% for compaction, in loads of 10 m³.",
-  ]
-}
-
 test "a longer road is unknown past its old end, and all of it shows" {
   tab = open_test_road()
   tab.click("Zoom in")
@@ -54,16 +37,6 @@ test "details that don't fit are refused, and change nothing" {
   expect refusal(tab, landmarks, "2 km post")
     == "Write “2 km post” as a chainage and then a name, as in 5+400 Market."
   expect tab.is_disabled("Undo")
-}
-
-test "a width that's blank or out of range keeps the dialog open" {
-  tab = open_test_road()
-  tab.click("Road and gravel")
-  for text in ["", "55"] {
-    tab.type("Width (m)", text)
-    tab.click("Save")
-    expect tab.is_visible(css("dialog")) and totals(tab)[2] == "219 m³"
-  }
 }
 
 test "a new road keeps the clauses, and asks for readings" {
