@@ -1,5 +1,5 @@
 // Folding as the page shows it: the figure, and the jobs, notes and costs that follow from it.
-import test_tabs { BrowserTab, css, open_tab }
+import test_tabs { BrowserTab, css, open_tab, role }
 import time
 import ./page_steps { choose_from_menu, download_jobs, enter, open_file, start_new_road }
 import ./rules/example { example_project }
@@ -207,4 +207,25 @@ test "a file and a new road keep the figure, and an older file has 0" {
 
   open_file(office, example_before_budgets)
   expect office.value(field) == "0" and download(office).size == 18
+}
+
+test "a meter that a minimum added is explained as folded, and folding needs no minimum clause" {
+  set_time_limit(120s)
+
+  tab = open_tab("/")
+  enter(tab, field, "201")
+  point_at_meter(tab, 1775, road_length: 8400)
+  expect tab.texts(css(".outcome > *"))[..3] == [
+    "S2: New gravel",
+    "Costs KSh 1,143,000. Funded.",
+    "This was folded in from a short job. By itself it is sound. Lay 75 mm.",
+  ]
+
+  for number in reverse 10..=13 { tab.click("Delete clause {number}") }
+  expect effect(tab) == ["Folds in 350 m."]
+  expect download(tab).size == 15 and money(tab)[0] == "KSh 2,927,300"
+
+  tab.resize(360, 740)
+  tab.click(role(:tab, "Clauses"))
+  expect tab.texts(css(".clauses h2"))[2..] == ["Set a minimum job", "Fold in short jobs"]
 }

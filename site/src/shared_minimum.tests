@@ -44,8 +44,7 @@ test "two small patches share one minimum, and the gap counts as lengthened ever
     == ["S1|New gravel|0+915|1+215|300 m|161 m³|23|Lengthened by 280 m.|1||"]
   expect tab.texts(css(".effect")).last() == "Adds 280 m."
 
-  // This road is three times as long as the test road.
-  point_at_meter(tab, 1065 / 3)
+  point_at_meter(tab, 1065, road_length: 3000)
   expect tab.texts(css(".outcome > *"))[..2]
     == ["S1: New gravel", "This lengthens a short job. By itself it is sound. Lay 75 mm."]
 

@@ -107,8 +107,8 @@ pub fn table_rows(tab: BrowserTab, table: Str) -> List<Text> {
     .map(cells => cells.join("|"))
 }
 
-// Moves the mouse along the diagram while all of the test road shows. `y` is pixels from its top.
-pub fn point_at_meter(tab: BrowserTab, meter: Int, y: F64 = 200.0) {
+// Moves the mouse along the diagram while all of the road shows.
+pub fn point_at_meter(tab: BrowserTab, meter: Int, road_length: Int = 1000) {
   width = tab.bounding_box("Place on the road").width
-  tab.point_at("Place on the road", F64(meter) * width / 1000.0, y)
+  tab.point_at("Place on the road", F64(meter) * width / F64(road_length), 200.0)
 }

@@ -1,4 +1,4 @@
-import test_tabs { css, role }
+import test_tabs { css, open_tab, role }
 import ../page_steps { open_import }
 import ../rules/project { Project }
 import ../test_road { open_project, open_test_road, test_project, totals }
@@ -77,4 +77,20 @@ test "the second of two dropped sheets isn't left out in silence" {
   tab.drop_files(css(".drop-zone"), ["ruts.csv", "gravel.csv"])
   expect tab.texts(css("dialog li")) == ["Drop one file at a time."]
   expect tab.is_disabled("Add the readings")
+}
+
+test "only a sheet's first five mistakes are listed, and one with no rows is told so" {
+  tab = open_tab("/")
+  open_import(tab)
+  headings = "measure,from,to,reading,date"
+  tab.type(box, headings + "\nruts,0,9000,10,2026-11-01".repeat(7))
+  tab.click("Add the readings")
+  expect tab.texts(css("dialog li"))
+    == [2, 3, 4, 5, 6].map(row => "Row {row}: The road ends at 8+400.") + ["And 2 more."]
+
+  tab.type(box, headings)
+  tab.click("Add the readings")
+  expect tab.texts(css("dialog li")) == ["There are no readings under the headings."]
+  tab.click("Cancel")
+  expect tab.is_disabled("Undo")
 }

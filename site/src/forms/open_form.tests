@@ -1,6 +1,9 @@
 import json
 import test_tabs { css, open_tab }
+import time
 import ../page_steps { choose_from_menu, open_file, open_import }
+import ../rules/example { example_project }
+import ../rules/span { Meter }
 import ../rules/survey_sheet
 import ../test_road { open_test_road, test_project, totals }
 
@@ -40,6 +43,30 @@ test "a road that was saved with a short year still opens" {
   tab = open_tab("/")
   open_file(tab, json.encode(test_project()).replace("2026-11-09", "0026-11-09"))
   expect tab.count(css("dialog")) == 0 and tab.texts(css("h1")) == ["Test road"]
+}
+
+// Saves the example with another year and another end for its first reading.
+fn edited_example(year: Int, to: Meter) -> Text {
+  var project = example_project()
+  project.readings[0].date = time.Date.of(year, 10, 12) else panic("that's a date")
+  project.readings[0].span.to = to
+  json.encode(project)
+}
+
+test "a file's reading is checked against the road's end and then today, but may be of any age" {
+  tab = open_tab("/")
+  for (to, mistake) in [
+    (450, "The reading from 0+000 to 0+450 is wrong. The day of the survey is in the future."),
+    (8401, "The reading from 0+000 to 8+401 is wrong. The road ends at 8+400."),
+  ] {
+    open_file(tab, edited_example(2099, to))
+    expect tab.texts(css("dialog .alert")) == [mistake]
+    tab.click("Cancel")
+  }
+
+  open_file(tab, edited_example(1899, 450))
+  expect tab.count(css("dialog")) == 0
+  expect tab.stored(:unsent, "gravel-road") == edited_example(1899, 450)
 }
 
 test "the example can be opened again, and that can be undone" {

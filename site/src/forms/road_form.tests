@@ -92,3 +92,34 @@ test "a road can be shortened as far as a key stretch, but not into it" {
   tab.click("Save")
   expect tab.is_visible("of 980 m") and refusal(tab, "Length", "979") == said
 }
+
+test "a length in kilometers may have spare zeros, but no part of a meter" {
+  tab = open_tab("/")
+  expect refusal(tab, "Length", "8.4001 km") == "Write the length as 2+350, 2350 or 2.35 km."
+  expect refusal(tab, "Length", "200.0004 km") == "A road can be at most 200 km long."
+  tab.click("Road and gravel")
+  tab.type("Length", "8.4000 km")
+  tab.click("Save")
+  expect tab.count(css("dialog")) == 0 and tab.is_visible("of 8,400 m")
+}
+
+test "several mistakes are named one at a time, from the top of the form" {
+  tab = open_tab("/")
+  tab.click("Road and gravel")
+  mistakes = [
+    ("Name", "", "Ridge road", "Give the road a name."),
+    ("Length", "8 km", "9 km", "The road can't end before its last reading, at 8+400."),
+    ("Width (m)", "20", "6", "The width has to be from 2 to 15 m, with one decimal at most."),
+    ("Tipper load (m³)", "31", "30", "The tipper load has to be a whole number from 1 to 30 m³."),
+  ]
+
+  for (field, wrong, _, _) in mistakes { tab.type(field, wrong) }
+  for (field, _, mended, said) in mistakes {
+    tab.click("Save")
+    expect tab.texts(css("dialog .alert")) == [said]
+    tab.type(field, mended)
+  }
+
+  tab.click("Save")
+  expect tab.count(css("dialog")) == 0 and tab.texts(css("h1")) == ["Ridge road"]
+}

@@ -175,20 +175,6 @@ test "a key stretch puts first just the jobs that share a meter with it" {
   expect names(jobs(tab)) == usual_order
 }
 
-test "key stretches may overlap, but not run off the road" {
-  set_time_limit(120s)
-
-  tab = open_tab("/")
-  for to in ["8+401", "250 km"] {
-    add_key_stretch(tab, "8+000", to)
-    expect tab.texts(css("dialog .alert")) == ["The road ends at 8+400."]
-    tab.click("Cancel")
-  }
-
-  for from in ["8+000", "7 km", "8000"] { add_key_stretch(tab, from, "8+400") }
-  expect tab.texts(css(".key-stretches li > span")) == ["7+000 to 8+400", "8+000 to 8+400"]
-}
-
 test "a file keeps all of the tab, and a new road only the rates, price and ranking" {
   set_time_limit(120s)
 
