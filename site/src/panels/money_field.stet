@@ -1,52 +1,30 @@
-// A sum of money that may be left blank. As with a clause's number, the plan follows each key.
-import widgets/toasts
+// A sum of money. Unlike a clause's number, it may be blank, is shown with commas, and is finished
+// by Enter.
 import ../rules/whole_number
-import ../state/desk
-
-// `before` is the sum that the plan goes back to while the text isn't a valid one.
-data Edit { text: Text, before: Int? }
+import ./typing { typing }
 
 pub view MoneyField(label: Str, sum: Int?, limit: Int, on.change: Int?) {
-  var editing: Edit? = none
-
-  task follow_the_plan {
-    run while desk.has_typing_ended
-
-    @editing = none
-  }
-
-  fn take_text(text: Str) {
-    before = if @editing is some(begun) { begun.before } else { sum }
-    @editing = Edit { text, before }
-    typed = if is_refused(text, limit) { before } else { whole_number.read(text, limit) }
-    desk.while_typing(() => on.change(typed))
-  }
-
-  fn finish() {
-    if @editing is some(left) and is_refused(left.text, limit) {
-      toasts.show(
-        "{label} has to be blank, or whole shillings from 0 to {limit.with_commas()}.",
-        kind: :warning,
-      )
-    }
-
-    @editing = none
-    desk.end_typing()
-  }
+  live field = typing(
+    sum,
+    text => read(text, limit),
+    "{label} has to be blank, or whole shillings from 0 to {limit.with_commas()}.",
+    on.change: on.change(value),
+  )
 
   <label class="money-field">
     {label}
     <input
       inputmode="numeric"
       autocomplete="off"
-      value={@editing?.text else sum?.with_commas() else ""}
-      on.input={take_text(value)}
-      on.keydown.enter={finish()}
-      on.blur={finish()}
+      value={@field.text else sum?.with_commas() else ""}
+      on.input={@field.take_text(value)}
+      on.keydown.enter={@field.finish()}
+      on.blur={@field.finish()}
     />
   </label>
 }
 
-fn is_refused(text: Str, limit: Int) -> Bool {
-  not text.is_blank() and whole_number.read(text, limit) is none
+// Blank text is read as no sum, which isn't the same as being refused.
+fn read(text: Str, limit: Int) -> Int?? {
+  if text.is_blank() { some(none) } else { some(try whole_number.read(text, limit)) }
 }

@@ -1,11 +1,6 @@
-// A number in a clause. The plan follows each key, since one that waited for the focus to leave
-// would move the page under the next click.
-import widgets/toasts
+// A number in a clause. Unlike a sum of money, it may have a sign, and the arrow keys change it.
 import ../rules/whole_number
-import ../state/desk
-
-// `before` is the number that the clause goes back to while the text isn't a valid one.
-data Edit { text: Text, before: Int }
+import ./typing { typing }
 
 // The up and down arrows change the number by `step`. A refusal calls the field by its label,
 // unless it has a `name` that reads better in a sentence.
@@ -17,45 +12,28 @@ pub view NumberField(
   on.change: Int,
   name: Str? = none,
 ) {
-  var editing: Edit? = none
-
-  task follow_the_plan {
-    run while desk.has_typing_ended
-
-    @editing = none
-  }
-
-  fn take_text(text: Str) {
-    before = @editing?.before else number
-    @editing = Edit { text, before }
-    desk.while_typing(() => on.change(read(text, limit) else before))
-  }
-
-  fn finish() {
-    if @editing is some(left) and read(left.text, limit) is none {
-      toasts.show(
-        "{name else label} has to be a whole number, from 0 to {limit.with_commas()}.",
-        kind: :warning,
-      )
-    }
-
-    @editing = none
-    desk.end_typing()
-  }
+  live field = typing(
+    number,
+    text => read(text, limit),
+    "{name else label} has to be a whole number, from 0 to {limit.with_commas()}.",
+    on.change: on.change(value),
+  )
 
   <input
     class="amount"
     inputmode="numeric"
     autocomplete="off"
     aria-label={label}
-    value={@editing?.text else "{number}"}
-    on.input={take_text(value)}
-    on.keydown.up.prevent={take_text("{min(number + step, limit)}")}
-    on.keydown.down.prevent={take_text("{max(number - step, 0)}")}
-    on.blur={finish()}
+    value={@field.text else "{number}"}
+    on.input={@field.take_text(value)}
+    on.keydown.up.prevent={@field.take_text("{min(number + step, limit)}")}
+    on.keydown.down.prevent={@field.take_text("{max(number - step, 0)}")}
+    on.blur={@field.finish()}
   />
 }
 
+// Only `to_int` takes a sign, as in "+70", and only `whole_number.read` takes commas. So a number
+// with both is refused.
 fn read(text: Str, limit: Int) -> Int? {
   number = text.trim().to_int() else return whole_number.read(text, limit)
   if 0 <= number <= limit { number } else { none }

@@ -15,10 +15,13 @@ var history = undo.History<Project>.new(max_steps: 100)
 
 // A number that's typed key by key is one step of Undo, which is recorded when the typing ends.
 var before_typing: Project? = none
-var is_typing = false
 
-// Undo, Redo and another tab's change all end the typing, even in a field that keeps the focus.
-pub live has_typing_ended = @before_typing is none
+// This is true from a number's first key until it's finished. Undo, Redo and another tab's change
+// all end the typing, even in a field that keeps the focus.
+pub live is_typing = @before_typing is not none
+
+// This is true only inside `take_key`, and tells `change` that it was called for one key.
+var is_taking_key = false
 
 pub var outside_changes = 0
 
@@ -59,21 +62,21 @@ pub live can_redo = @history.can_redo() and not @has_typed
 
 // Every change goes through here, so that each is saved at once and can be undone.
 pub fn change(make_change: pure fn(edit Project)) {
-  if not @is_typing { end_typing() }
+  if not @is_taking_key { end_typing() }
   before = @store.change(it => {
     unchanged = copy it
     make_change(edit it)
     unchanged
   })
 
-  if not @is_typing and before != @project { @history.record(before) }
+  if not @is_taking_key and before != @project { @history.record(before) }
 }
 
-pub fn while_typing(make_change: fn()) {
+pub fn take_key(make_change: fn()) {
   if @before_typing is none { @before_typing = @project }
-  @is_typing = true
+  @is_taking_key = true
   make_change()
-  @is_typing = false
+  @is_taking_key = false
 }
 
 pub fn end_typing() {
