@@ -1,10 +1,11 @@
 // The dialog that adds a whole survey from a spreadsheet.
 import uploads
-import widgets/dialog
 import widgets/toasts
 import ../rules/survey { Reading }
 import ../rules/survey_sheet
 import ../state/desk
+import ./dropped_file { only_file }
+import ./form_dialog { FormDialog, submission }
 
 const sample =
   "measure,from,to,reading,date\ngravel,0+000,0+450,120,2026-10-12\nruts,0+300,0+520,30,2026-10-14"
@@ -13,71 +14,61 @@ const most_mistakes_shown = 5
 
 pub view ImportDialog(on.close) {
   var text = ""
-  var mistakes = List<Text>()
-  var changes_seen = desk.outside_changes
+  live submitted = submission()
 
   action open_file(files: List<File>) {
     restart if running
 
-    if files.size > 1 {
-      @mistakes = ["Drop one file at a time."]
-      return
-    }
-
-    file = files.first() else return
-    @mistakes = []
-    bytes = await Files.read_bytes(file) else {
-      @mistakes = ["That file couldn't be opened."]
-      return
-    }
+    dropped = only_file(files) catch found { return @submitted.show([found.text]) }
+    file = dropped else return
+    @submitted.show([])
+    bytes =
+      await Files.read_bytes(file) else return @submitted.show(["That file couldn't be opened."])
 
     // Only a remark could be in another encoding, and remarks aren't kept.
     @text = bytes.utf8_lossy()
   }
 
-  fn submit() {
-    desk.warn_if_stale(edit @changes_seen) catch found {
-      @mistakes = [found.text]
-      return
-    }
-
-    match survey_sheet.read(@text, desk.road.length, desk.today()) {
-      :mistakes(found) => @mistakes = found
-      :readings([]) => @mistakes = ["There are no readings under the headings."]
+  fn save() {
+    @submitted.attempt(() => match survey_sheet.read(@text, desk.road.length, desk.today()) {
+      :mistakes(found) => @submitted.show(found)
+      :readings([]) => @submitted.show(["There are no readings under the headings."])
       :readings(readings) => {
         add_all(readings)
         on.close()
       }
-    }
+    })
   }
 
-  <dialog.AlertDialog aria-label="Import readings" on.close={on.close()}>
-    <form on.submit={submit()}>
-      <h2>"Import readings"</h2>
-      <uploads.DropZone on.files={open_file(value)}>
-        <label>
-          "Paste cells from a spreadsheet, or drop a CSV file here"
-          <textarea
-            class="pasted"
-            spellcheck="false"
-            placeholder={sample}
-            value={edit @text}
-          ></textarea>
-          <small>
-            "The columns are measure, from, to, reading and date. The measure is gravel (mm), ruts (mm) or ditches (% blocked). A date is 2026-10-14 or, day first, 14/10/2026."
-          </small>
-        </label>
-      </uploads.DropZone>
-      if not @mistakes.is_empty() { <Mistakes mistakes={@mistakes}/> }
-      <footer>
-        <uploads.FileButton accept=".csv,.tsv,.txt" multiple={false} on.files={open_file(value)}>
-          "Choose a file"
-        </uploads.FileButton>
-        <button type="button" class="ghost" on.click={on.close()}>"Cancel"</button>
-        <button class="primary" disabled={@text.is_blank()}>"Add the readings"</button>
-      </footer>
-    </form>
-  </dialog.AlertDialog>
+  <FormDialog
+    title="Import readings"
+    submitted={@submitted}
+    on.submit={save()}
+    on.close={on.close()}
+  >
+    <uploads.DropZone on.files={open_file(value)}>
+      <label>
+        "Paste cells from a spreadsheet, or drop a CSV file here"
+        <textarea
+          class="pasted"
+          spellcheck="false"
+          placeholder={sample}
+          value={edit @text}
+        ></textarea>
+        <small>
+          "The columns are measure, from, to, reading and date. The measure is gravel (mm), ruts (mm) or ditches (% blocked). A date is 2026-10-14 or, day first, 14/10/2026."
+        </small>
+      </label>
+    </uploads.DropZone>
+    view alert(mistakes) { <Mistakes mistakes={mistakes}/> }
+    view buttons() {
+      <uploads.FileButton accept=".csv,.tsv,.txt" multiple={false} on.files={open_file(value)}>
+        "Choose a file"
+      </uploads.FileButton>
+      <button type="button" class="ghost" on.click={on.close()}>"Cancel"</button>
+      <button class="primary" disabled={@text.is_blank()}>"Add the readings"</button>
+    }
+  </FormDialog>
 }
 
 view Mistakes(mistakes: List<Text>) {

@@ -1,53 +1,31 @@
 // The dialog that adds a key stretch or corrects one.
-import widgets/dialog
 import ../rules/chainage
 import ../rules/entry { read_span }
 import ../rules/span { Span }
 import ../state/desk
+import ./form_dialog { FormDialog, submission }
+import ./stretch_fields { StretchFields }
 
 pub view KeyStretchDialog(replaces: Span?, on.close) {
   var from = replaces.map(it => chainage.write(it.from)) else ""
   var to = replaces.map(it => chainage.write(it.to)) else ""
-  var mistake = ""
-  var changes_seen = desk.outside_changes
+  live submitted = submission()
   live title = if replaces is none { "Add a key stretch" } else { "Correct a key stretch" }
 
   fn save() {
-    stretch = {
-      desk.warn_if_stale(edit @changes_seen)
-      read_span(@from, @to, desk.road.length)
-    } catch found {
-      @mistake = found.text
-      return
-    }
-
-    put(stretch, replaces)
-    on.close()
+    @submitted.attempt(() => {
+      put(read_span(@from, @to, desk.road.length), replaces)
+      on.close()
+    })
   }
 
-  <dialog.AlertDialog aria-label={@title} on.close={on.close()}>
-    <form on.submit={save()}>
-      <h2>{@title}</h2>
-      <div class="fields">
-        <label>
-          "From" <input placeholder="such as 0+250" autocomplete="off" value={edit @from}/>
-        </label>
-        <label>
-          "To"
-          <input
-            placeholder="up to {chainage.write(desk.road.length)}"
-            autocomplete="off"
-            value={edit @to}
-          />
-        </label>
-      </div>
-      if not @mistake.is_empty() { <p class="alert danger" role="alert">{@mistake}</p> }
-      <footer>
-        <button type="button" class="ghost" on.click={on.close()}>"Cancel"</button>
-        <button class="primary">"Save"</button>
-      </footer>
-    </form>
-  </dialog.AlertDialog>
+  <FormDialog title={@title} submitted={@submitted} on.submit={save()} on.close={on.close()}>
+    <div class="fields"><StretchFields from={edit @from} to={edit @to}/></div>
+    view buttons() {
+      <button type="button" class="ghost" on.click={on.close()}>"Cancel"</button>
+      <button class="primary">"Save"</button>
+    }
+  </FormDialog>
 }
 
 fn put(stretch: Span, replaces: Span?) {

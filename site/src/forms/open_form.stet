@@ -4,6 +4,8 @@ import widgets/dialog
 import ../rules/example { example_project }
 import ../rules/project_file
 import ../state/desk
+import ./dropped_file { only_file }
+import ./form_dialog { Alert }
 
 pub view OpenDialog(on.close) {
   var mistake = ""
@@ -11,14 +13,11 @@ pub view OpenDialog(on.close) {
   action open_file(files: List<File>) {
     restart if running
 
-    if files.size > 1 {
-      @mistake = "Drop one file at a time."
-      return
-    }
-
-    file = files.first() else return
-    text = await Files.read_text(file) else ""
-    opened = project_file.read(text, desk.today()) catch found {
+    opened = {
+      file = only_file(files) else return
+      text = await Files.read_text(file) else ""
+      project_file.read(text, desk.today())
+    } catch found {
       @mistake = found.text
       return
     }
@@ -38,7 +37,7 @@ pub view OpenDialog(on.close) {
         "Choose a file"
       </uploads.FileButton>
     </uploads.DropZone>
-    if not @mistake.is_empty() { <p class="alert danger" role="alert">{@mistake}</p> }
+    if not @mistake.is_empty() { <Alert text={@mistake}/> }
     <footer class="row">
       <button
         on.click={

@@ -1,10 +1,11 @@
 // The dialog that adds a reading or corrects one.
-import widgets/dialog
 import ../rules/chainage
 import ../rules/entry { Entry }
 import ../rules/span { Span }
 import ../rules/survey { Measure, Reading }
 import ../state/desk
+import ./form_dialog { FormDialog, submission }
+import ./stretch_fields { StretchFields }
 
 // `replaces` is the reading that's being corrected.
 data Draft { entry: Entry, replaces: Reading? = none }
@@ -32,77 +33,59 @@ pub view ReadingDialog() {
 
 view ReadingForm(first: Entry, replaces: Reading?, on.close) {
   var typed = first
-  var mistake = ""
   var news = ""
-  var changes_seen = desk.outside_changes
+  live submitted = submission()
   live title = if replaces is none { "Add a reading" } else { "Correct a reading" }
 
-  fn save() -> Bool {
-    (@mistake, @news) = ("", "")
-    reading = {
-      desk.warn_if_stale(edit @changes_seen)
-      @typed.read(desk.road.length, desk.today())
-    } catch found {
-      @mistake = found.text
-      return false
-    }
-
-    put(reading, replaces)
-    true
+  fn save(then: fn()) {
+    @news = ""
+    @submitted.attempt(() => {
+      put(@typed.read(desk.road.length, desk.today()), replaces)
+      then()
+    })
   }
 
   // A survey is entered stretch by stretch, each starting where the last one ended.
-  fn save_and_go_on() {
-    if not save() { return }
+  fn go_on() {
     @news = "Added {@typed.from} to {@typed.to}."
     @typed = Entry { ..@typed, from: @typed.to, to: "", amount: "" }
-    Window.focus("reading-to")
+    stretch_fields.focus_on_end()
   }
 
-  <dialog.AlertDialog aria-label={@title} on.close={on.close()}>
-    <form on.submit={if save() { on.close() }}>
-      <h2>{@title}</h2>
-      <div class="fields">
-        <label>
-          "Measure"
-          <select value={edit @typed.measure}>
-            for measure in Measure.all { <option value={measure.name}>{measure.label}</option> }
-          </select>
-        </label>
-        <label>"Surveyed on" <input type="date" value={edit @typed.date}/></label>
-        <label>
-          "From" <input placeholder="such as 0+250" autocomplete="off" value={edit @typed.from}/>
-        </label>
-        <label>
-          "To"
-          <input
-            id="reading-to"
-            placeholder="up to {chainage.write(desk.road.length)}"
-            autocomplete="off"
-            value={edit @typed.to}
-          />
-        </label>
-        <label>
-          "Reading ({@typed.measure.unit})"
-          <input
-            inputmode="numeric"
-            autocomplete="off"
-            autofocus={not first.to.is_empty()}
-            value={edit @typed.amount}
-          />
-        </label>
-      </div>
-      if not @mistake.is_empty() { <p class="alert danger" role="alert">{@mistake}</p> }
-      if not @news.is_empty() { <p class="alert success" role="status">{@news}</p> }
-      <footer>
-        <button type="button" class="ghost" on.click={on.close()}>"Close"</button>
-        if replaces is none {
-          <button type="button" on.click={save_and_go_on()}>"Save and add the next"</button>
-        }
-        <button class="primary">"Save"</button>
-      </footer>
-    </form>
-  </dialog.AlertDialog>
+  <FormDialog
+    title={@title}
+    submitted={@submitted}
+    on.submit={save(() => on.close())}
+    on.close={on.close()}
+  >
+    <div class="fields">
+      <label>
+        "Measure"
+        <select value={edit @typed.measure}>
+          for measure in Measure.all { <option value={measure.name}>{measure.label}</option> }
+        </select>
+      </label>
+      <label>"Surveyed on" <input type="date" value={edit @typed.date}/></label>
+      <StretchFields from={edit @typed.from} to={edit @typed.to}/>
+      <label>
+        "Reading ({@typed.measure.unit})"
+        <input
+          inputmode="numeric"
+          autocomplete="off"
+          autofocus={not first.to.is_empty()}
+          value={edit @typed.amount}
+        />
+      </label>
+    </div>
+    if not @news.is_empty() { <p class="alert success" role="status">{@news}</p> }
+    view buttons() {
+      <button type="button" class="ghost" on.click={on.close()}>"Close"</button>
+      if replaces is none {
+        <button type="button" on.click={save(() => go_on())}>"Save and add the next"</button>
+      }
+      <button class="primary">"Save"</button>
+    }
+  </FormDialog>
 }
 
 fn put(reading: Reading, replaces: Reading?) {

@@ -1,68 +1,59 @@
 // The dialog that describes a road and its gravel, or starts a new road.
 import browser
 import unicode
-import widgets/dialog
 import ../panels/lists
 import ../rules/gravel_entry { GravelEntry }
 import ../rules/project { Project }
 import ../rules/road_entry { RoadEntry }
 import ../state/desk
+import ./form_dialog { FormDialog, submission }
 
 pub view RoadDialog(is_new: Bool, on.close) {
   var typed = if is_new { RoadEntry {} } else { RoadEntry.of(desk.road) }
   var typed_gravel = GravelEntry.of(desk.gravelling)
-  var mistake = ""
-  var changes_seen = desk.outside_changes
+  live submitted = submission()
   live title = if is_new { "Start a new road" } else { "Road and gravel" }
 
   fn save() {
-    kept = if is_new { desk.project.carried_over() } else { desk.project }
-    (road, gravelling) = {
-      desk.warn_if_stale(edit @changes_seen)
-      (@typed.read(kept.readings, kept.key_stretches), @typed_gravel.read(decimal_mark()))
-    } catch found {
-      @mistake = found.text
-      return
-    }
-
-    desk.replace(Project { ..kept, road, gravelling })
-    if is_new { lists.select(:readings) }
-    on.close()
+    @submitted.attempt(() => {
+      kept = if is_new { desk.project.carried_over() } else { desk.project }
+      road = @typed.read(kept.readings, kept.key_stretches)
+      gravelling = @typed_gravel.read(decimal_mark())
+      desk.replace(Project { ..kept, road, gravelling })
+      if is_new { lists.select(:readings) }
+      on.close()
+    })
   }
 
-  <dialog.AlertDialog aria-label={@title} on.close={on.close()}>
-    <form on.submit={save()}>
-      <h2>{@title}</h2>
-      if is_new {
-        <p class="muted">
-          "This keeps your clauses, folding figure, rates, gravel price and ranking, and replaces “{desk.road.name}” and its readings, budget and key stretches. To keep those too, save them to a file first."
-        </p>
-      }
-      <div class="fields">
-        <label>"Name" <input autocomplete="off" value={edit @typed.name}/></label>
-        <label>
-          "Length"
-          <input placeholder="such as 12.5 km" autocomplete="off" value={edit @typed.length}/>
-        </label>
-      </div>
+  <FormDialog title={@title} submitted={@submitted} on.submit={save()} on.close={on.close()}>
+    if is_new {
+      <p class="muted">
+        "This keeps your clauses, folding figure, rates, gravel price and ranking, and replaces “{desk.road.name}” and its readings, budget and key stretches. To keep those too, save them to a file first."
+      </p>
+    }
+    <div class="fields">
+      <label>"Name" <input autocomplete="off" value={edit @typed.name}/></label>
       <label>
-        "Landmarks, one on each line"
-        <textarea
-          class="landmarks"
-          placeholder="5+400 Market"
-          value={edit @typed.landmarks}
-        ></textarea>
+        "Length"
+        <input placeholder="such as 12.5 km" autocomplete="off" value={edit @typed.length}/>
       </label>
-      <GravelFields typed={edit @typed_gravel}/>
-      if not @mistake.is_empty() { <p class="alert danger" role="alert">{@mistake}</p> }
-      <footer>
-        <button type="button" class="ghost" on.click={on.close()}>"Cancel"</button>
-        <button class="primary">
-          if is_new { "Start the road" } else { "Save" }
-        </button>
-      </footer>
-    </form>
-  </dialog.AlertDialog>
+    </div>
+    <label>
+      "Landmarks, one on each line"
+      <textarea
+        class="landmarks"
+        placeholder="5+400 Market"
+        value={edit @typed.landmarks}
+      ></textarea>
+    </label>
+    <GravelFields typed={edit @typed_gravel}/>
+    view buttons() {
+      <button type="button" class="ghost" on.click={on.close()}>"Cancel"</button>
+      <button class="primary">
+        if is_new { "Start the road" } else { "Save" }
+      </button>
+    }
+  </FormDialog>
 }
 
 // This goes by the browser's language, whereas `locale.decimal_mark` goes by the page's.

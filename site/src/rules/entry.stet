@@ -1,6 +1,7 @@
 // A reading as a person typed it, in a form or in a spreadsheet.
 import time
 import ./chainage
+import ./mistake { Mistake }
 import ./span { Meter, Span }
 import ./survey { Measure, Reading }
 
@@ -11,9 +12,6 @@ pub data Entry {
   amount: Text = "",
   date: Text = "",
 }
-
-// What's wrong with something that was typed, in a sentence for whoever typed it.
-pub data Mistake { text: Text }
 
 pub fn Entry.of(reading: Reading) -> Entry {
   Entry {

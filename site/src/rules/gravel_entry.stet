@@ -1,7 +1,7 @@
 // The gravel's settings as a person typed them.
 import unicode
-import ./entry { Mistake }
 import ./gravel { Depth, Gravelling, Load, Meters, Percent, Thickness, Width }
+import ./mistake { Mistake }
 
 pub data GravelEntry {
   width: Text,

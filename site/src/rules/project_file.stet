@@ -2,7 +2,8 @@
 import json
 import time
 import ./chainage
-import ./entry { Entry, Mistake, read_span }
+import ./entry { Entry, read_span }
+import ./mistake { Mistake }
 import ./project { Project }
 
 pub fn write(saved: Project) -> Text { json.encode(saved) }

@@ -1,6 +1,7 @@
 // A road's details as a person typed them.
 import ./chainage
-import ./entry { Mistake, read_place }
+import ./entry { read_place }
+import ./mistake { Mistake }
 import ./project { Landmark, Road, RoadLength }
 import ./span { Span, longest_road }
 import ./survey { Reading }

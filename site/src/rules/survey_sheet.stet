@@ -2,7 +2,8 @@
 import csv
 import time
 import ./chainage
-import ./entry { Entry, Mistake }
+import ./entry { Entry }
+import ./mistake { Mistake }
 import ./span { Meter }
 import ./survey { Measure, Reading }
 

@@ -3,7 +3,6 @@ import locale
 import storage
 import time
 import extra/undo
-import ../rules/entry { Mistake }
 import ../rules/example { example_project }
 import ../rules/funding { fund }
 import ../rules/plan { Plan }
@@ -90,16 +89,6 @@ fn hear_outside_change() {
   // Undo mustn't erase what another tab has saved.
   @before_typing = none
   @history.clear()
-}
-
-// A form calls this before it saves, with `outside_changes` as it was when the form opened. It
-// fails only once for each change, so that what was typed can still be saved.
-pub fn warn_if_stale(edit changes_seen: Int) fails Mistake {
-  if changes_seen == @outside_changes { return }
-  changes_seen = @outside_changes
-  fail Mistake {
-    text: "Another tab has changed the road, “{@road.name}”, since this form was opened. Saving could undo that, or put this on the wrong road. To save anyway, press the button again.",
-  }
 }
 
 pub fn replace(replacement: Project) { change(it => it = copy replacement) }
