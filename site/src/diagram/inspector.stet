@@ -5,6 +5,7 @@ import ../rules/span { Meter }
 import ../rules/survey { Measure, Reading }
 import ../rules/treatment { Layer }
 import ../state/desk
+import ../state/results
 import ./explanation { explain, explain_money }
 import ./marks
 
@@ -39,10 +40,11 @@ view Finding(measure: Measure, rivals: List<Reading>) {
 }
 
 view Outcome(layer: Layer, meter: Meter) {
-  spot = desk.plan.spots(layer).at(meter) else return
+  spot = results.plan.spots(layer).at(meter) else return
   mark = marks.planned(spot)
-  line =
-    desk.funding.lines.first_where(it => it.job.treatment.layer == layer and it.job.span.has(meter))
+  line = results.funding.lines.first_where(
+    it => it.job.treatment.layer == layer and it.job.span.has(meter)
+  )
 
   <div class="outcome">
     <h3 class="named-tone">

@@ -3,12 +3,13 @@ import ../rules/span { Span }
 import ../rules/survey { Measure }
 import ../rules/treatment { Layer }
 import ../state/desk
+import ../state/results
 import ./frame { extent }
 import ./marks { Mark }
 
 // A bar's height is its amount, and a dashed line is an amount that a clause tests for.
 pub view ReadingLane(measure: Measure, frame: Span) {
-  live bars = marks.bars(desk.plan.pieces, measure, desk.clauses).bands
+  live bars = marks.bars(results.plan.pieces, measure, desk.clauses).bands
   live lines = marks.thresholds(measure, desk.clauses)
   live top = (@bars.filter_map(band => band.value?.amount) + @lines + [10]).max() else 10
 
@@ -32,7 +33,7 @@ pub view ReadingLane(measure: Measure, frame: Span) {
 fn percent(amount: Int, top: Int) -> Int { amount * 68 / top }
 
 pub view NeedLane(layer: Layer, frame: Span) {
-  live bands = desk.plan.spots(layer).map(marks.needed).bands
+  live bands = results.plan.spots(layer).map(marks.needed).bands
 
   for band in @bands key band.span.from {
     if band.span.overlaps(frame) {
@@ -43,10 +44,10 @@ pub view NeedLane(layer: Layer, frame: Span) {
 }
 
 pub view JobLane(layer: Layer, frame: Span) {
-  live bands = desk.plan.spots(layer).map(marks.planned).bands
-  live added = desk.plan.spots(layer).spans_where(spot => spot.reason != :needed)
-  live names = Map.of(desk.jobs, job => ((job.treatment.layer, job.span.from), job.name))
-  live unfunded = desk.funding.lines
+  live bands = results.plan.spots(layer).map(marks.planned).bands
+  live added = results.plan.spots(layer).spans_where(spot => spot.reason != :needed)
+  live names = Map.of(results.jobs, job => ((job.treatment.layer, job.span.from), job.name))
+  live unfunded = results.funding.lines
     .filter(
       line => line.job.treatment.layer == layer and line.status is not none and not line.is_funded()
     )
@@ -69,7 +70,7 @@ pub view JobLane(layer: Layer, frame: Span) {
 
 // Hatches the work that rests on only some of the readings.
 view Doubts(layer: Layer, frame: Span) {
-  live spans = desk.plan.spots(layer)
+  live spans = results.plan.spots(layer)
     .spans_where(spot => spot.work is not none and not spot.verdict.is_surveyed)
 
   <Overlay frame={frame} spans={@spans} class="doubt"/>

@@ -3,6 +3,7 @@ import uploads
 import widgets/toasts
 import ../rules/survey { Reading }
 import ../rules/survey_sheet
+import ../state/calendar
 import ../state/desk
 import ./dropped_file { only_file }
 import ./form_dialog { FormDialog, submission }
@@ -30,7 +31,7 @@ pub view ImportDialog(on.close) {
   }
 
   fn save() {
-    @submitted.attempt(() => match survey_sheet.read(@text, desk.road.length, desk.today()) {
+    @submitted.attempt(() => match survey_sheet.read(@text, desk.road.length, calendar.today()) {
       :mistakes(found) => @submitted.show(found)
       :readings([]) => @submitted.show(["There are no readings under the headings."])
       :readings(readings) => {

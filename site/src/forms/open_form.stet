@@ -3,6 +3,7 @@ import uploads
 import widgets/dialog
 import ../rules/example { example_project }
 import ../rules/project_file
+import ../state/calendar
 import ../state/desk
 import ./dropped_file { only_file }
 import ./form_dialog { Alert }
@@ -16,7 +17,7 @@ pub view OpenDialog(on.close) {
     opened = {
       file = only_file(files) else return
       text = await Files.read_text(file) else ""
-      project_file.read(text, desk.today())
+      project_file.read(text, calendar.today())
     } catch found {
       @mistake = found.text
       return

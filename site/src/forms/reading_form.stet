@@ -3,6 +3,7 @@ import ../rules/chainage
 import ../rules/entry { Entry }
 import ../rules/span { Span }
 import ../rules/survey { Measure, Reading }
+import ../state/calendar
 import ../state/desk
 import ./form_dialog { FormDialog, submission }
 import ./stretch_fields { StretchFields }
@@ -13,12 +14,12 @@ data Draft { entry: Entry, replaces: Reading? = none }
 var draft: Draft? = none
 
 pub fn add() {
-  @draft = Draft { entry: Entry { measure: :gravel, date: "{desk.today()}" } }
+  @draft = Draft { entry: Entry { measure: :gravel, date: "{calendar.today()}" } }
 }
 
 pub fn add_over(measure: Measure, stretch: Span) {
   (from, to) = (chainage.write(stretch.from), chainage.write(stretch.to))
-  @draft = Draft { entry: Entry { measure, from, to, date: "{desk.today()}" } }
+  @draft = Draft { entry: Entry { measure, from, to, date: "{calendar.today()}" } }
 }
 
 pub fn correct(reading: Reading) {
@@ -40,7 +41,7 @@ view ReadingForm(first: Entry, replaces: Reading?, on.close) {
   fn save(then: fn()) {
     @news = ""
     @submitted.attempt(() => {
-      put(@typed.read(desk.road.length, desk.today()), replaces)
+      put(@typed.read(desk.road.length, calendar.today()), replaces)
       then()
     })
   }

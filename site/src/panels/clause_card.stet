@@ -3,6 +3,7 @@ import icons { Icon }
 import ../rules/chainage { write_unbroken }
 import ../rules/reach
 import ../state/desk
+import ../state/results
 import ../rules/clauses { Clause, Comparison, Test, Tests }
 import ../rules/span { Meter, longest_road }
 import ../rules/survey { Measure }
@@ -65,12 +66,12 @@ fn describe_effect(clause: Clause) -> Text {
     return "A clause with a greater length overrules this."
   }
 
-  meters = reach.stretches(desk.plan, desk.clauses, clause).sum(stretch => stretch.length())
+  meters = reach.stretches(results.plan, desk.clauses, clause).sum(stretch => stretch.length())
   if clause.effect is not :choose(_) {
     return if meters == 0 { "Adds nothing on this road." } else { "Adds {write_unbroken(meters)}." }
   }
 
-  match (meters, reach.meters_outweighed(desk.plan, clause)) {
+  match (meters, reach.meters_outweighed(results.plan, clause)) {
     (0, 0) => "Matches nothing on this road."
     (_, 0) => "Chooses {write_unbroken(meters)}."
     (0, _) => "Heavier work wins wherever this matches."

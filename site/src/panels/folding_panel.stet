@@ -2,12 +2,13 @@
 import ../rules/chainage { write_unbroken }
 import ../rules/folding { highest_fold_limit }
 import ../state/desk
+import ../state/results
 import ./number_field { NumberField }
 
 const words = "Fold in jobs shorter than"
 
 pub view Folding() {
-  live meters = desk.jobs.sum(job => job.folded)
+  live meters = results.jobs.sum(job => job.folded)
 
   <section>
     <h2>"Fold in short jobs"</h2>

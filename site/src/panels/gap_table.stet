@@ -6,7 +6,7 @@ import ../rules/chainage
 import ../rules/span { Span }
 import ../rules/strip { Strip }
 import ../rules/survey { Condition, Measure }
-import ../state/desk
+import ../state/results
 
 data Gap { measure: Measure, span: Span, length: Int }
 pub Gap is fields.Fields
@@ -19,7 +19,7 @@ fn gaps(pieces: Strip<Condition>) -> List<Gap> {
 }
 
 pub view GapTable() {
-  live rows = gaps(desk.plan.pieces)
+  live rows = gaps(results.plan.pieces)
   live columns = [
     column("measure", "Missing", cell_class: "card-top"),
     column("span.from", "From"),

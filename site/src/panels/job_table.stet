@@ -7,10 +7,11 @@ import ../rules/chainage
 import ../rules/span { Span }
 import ../rules/treatment { Layer }
 import ../state/desk
+import ../state/results
 import ./job_rows { JobRow }
 
 pub view JobTable() {
-  live rows = job_rows.along_the_road(desk.funding)
+  live rows = job_rows.along_the_road(results.funding)
   live columns = [
     column("name", "Job", sortable: false, cell_class: "card-top"),
     column("treatment", "Treatment", cell_class: "card-top"),
@@ -41,7 +42,7 @@ pub view JobTable() {
 
 // A reader would take whatever the list leaves out to be sound.
 view UnknownNote(layer: Layer) {
-  live gaps = desk.plan.unknown(layer)
+  live gaps = results.plan.unknown(layer)
 
   if not @gaps.is_empty() {
     <p class="unknown-note">
@@ -96,5 +97,5 @@ fn why_empty() -> Text {
 }
 
 fn download(rows: List<JobRow>) {
-  Files.download(File([job_rows.to_csv(rows, desk.plan)], "{desk.road.name} work list.csv"))
+  Files.download(File([job_rows.to_csv(rows, results.plan)], "{desk.road.name} work list.csv"))
 }

@@ -10,6 +10,7 @@ import ../forms/reading_form
 import ../rules/chainage
 import ../rules/survey { Measure, Reading }
 import ../state/desk
+import ../state/results
 
 data ReadingRow { index: Int, reading: Reading }
 pub ReadingRow is fields.Fields
@@ -87,7 +88,7 @@ view ReadingCell(reading: Reading, field: Str) {
 }
 
 fn overruled(reading: Reading) -> Text? {
-  meters = desk.plan.pieces.meters_where(
+  meters = results.plan.pieces.meters_where(
     it => it.amount(reading.measure) != reading.amount,
     within: reading.span,
   )

@@ -5,13 +5,15 @@ import ../rules/shillings
 import ../rules/treatment { Treatment }
 import ../rules/work_list { Item }
 import ../state/desk
+import ../state/results
 
 pub view Totals() {
-  live grading = desk.jobs.filter(job => job.treatment is :light_grading | :heavy_grading)
-  live gravelling = desk.jobs.filter(job => job.treatment == :new_gravel)
-  live drainage = desk.jobs.filter(job => job.treatment.layer == :drainage)
-  live order = work_list.total_gravel(desk.jobs)
-  live unsurveyed = desk.plan.pieces.meters_where(condition => not condition.missing().is_empty())
+  live grading = results.jobs.filter(job => job.treatment is :light_grading | :heavy_grading)
+  live gravelling = results.jobs.filter(job => job.treatment == :new_gravel)
+  live drainage = results.jobs.filter(job => job.treatment.layer == :drainage)
+  live order = work_list.total_gravel(results.jobs)
+  live unsurveyed =
+    results.plan.pieces.meters_where(condition => not condition.missing().is_empty())
 
   <div>
     <dl class="totals">
@@ -52,15 +54,15 @@ view Total(label: Str, figure: Str, children: view(), tone: Literal? = none) {
 }
 
 view MoneyTotals() {
-  live priced = desk.funding.lines.filter(line => line.cost is not none)
-  live unpriced = desk.funding.lines.size - @priced.size
+  live priced = results.funding.lines.filter(line => line.cost is not none)
+  live unpriced = results.funding.lines.size - @priced.size
   live funded = @priced.filter(line => line.is_funded())
   live waiting = @priced.filter(line => line.is_waiting())
   live order = work_list.total_gravel(@funded.map(line => line.job))
 
   <dl class="money">
     <CostTotal label="Whole plan" lines={@priced} unpriced={@unpriced}/>
-    if desk.budget is some(budget) and desk.funding.left is some(left) {
+    if desk.budget is some(budget) and results.funding.left is some(left) {
       <CostTotal label="Funded" lines={@funded}/>
       <CostTotal label="Waiting" lines={@waiting} unpriced={@unpriced}/>
       <Total label="Left" figure={shillings.write(left)}>"of {shillings.write(budget)}"</Total>

@@ -2,6 +2,7 @@
 // waited for the focus to leave would move the page under the next click.
 import widgets/toasts
 import ../state/desk
+import ../state/history
 
 // `before` is the figure that the plan goes back to while the text isn't a valid one.
 data Edit<T> { text: Text, before: T }
@@ -14,7 +15,7 @@ pub helper typing<T: Copy + Owned>(saved: T, read: fn(Str) -> T?, refusal: Str, 
   pub live text = @editing?.text
 
   task follow_the_plan {
-    run while not desk.is_typing
+    run while not history.is_typing
 
     @editing = none
   }

@@ -2,6 +2,7 @@
 import ../rules/span { Meter }
 import ../rules/treatment { Layer }
 import ./desk
+import ./results
 
 // The cursor follows the mouse over the diagram, and then goes back to where it was last pinned.
 var pinned: Meter? = none
@@ -15,7 +16,7 @@ pub fn pin(place: Meter) { (@pinned, @hovered) = (place, none) }
 
 // Every place where the readings or the work change, in order.
 fn stops() -> List<Meter> {
-  Layer.all.flat_map(layer => desk.plan.spots(layer).bands.map(band => band.span.from)).sorted()
+  Layer.all.flat_map(layer => results.plan.spots(layer).bands.map(band => band.span.from)).sorted()
 }
 
 pub fn step_forward() { pin(stops().first_where(stop => stop > @meter) else return) }

@@ -2,6 +2,7 @@
 import ../rules/reach
 import ../rules/span { Span }
 import ./desk
+import ./results
 
 var pointed: Int? = none
 var focused: Int? = none
@@ -14,7 +15,7 @@ pub live stretches = if @pointed is some(index) {
 
 fn stretches_of(index: Int?) -> List<Span> {
   clause = desk.clauses.get(index else return []) else return []
-  reach.stretches(desk.plan, desk.clauses, clause)
+  reach.stretches(results.plan, desk.clauses, clause)
 }
 
 pub fn point_at(index: Int?) { @pointed = index }

@@ -1,0 +1,8 @@
+// Today's date, where the person is.
+import locale
+import time
+
+pub fn today() -> time.Date {
+  now = Clock.now()
+  locale.local_date(now) else time.date(now)
+}
