@@ -1,7 +1,7 @@
 // The dialog that adds a key stretch or corrects one.
 import ../rules/chainage
-import ../rules/entry { read_span }
 import ../rules/span { Span }
+import ../rules/span_entry { read_span }
 import ../state/desk
 import ./form_dialog { FormDialog, submission }
 import ./stretch_fields { StretchFields }

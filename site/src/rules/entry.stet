@@ -2,7 +2,8 @@
 import time
 import ./chainage
 import ./mistake { Mistake }
-import ./span { Meter, Span }
+import ./span { Meter }
+import ./span_entry { read_span }
 import ./survey { Measure, Reading }
 
 pub data Entry {
@@ -29,20 +30,6 @@ pub fn Entry.read(self, road_length: Meter, today: time.Date) -> Reading fails M
   claim if succeeds { result.date <= today and result.date.year >= 1900 }
   claim if succeeds { result.span.to <= road_length }
 
-  reading = @read_with_any_past_date(road_length, today)
-
-  // A browser's date field takes "26" for the year 26.
-  if reading.date.year < 1900 {
-    fail Mistake { text: "Write the year of the survey in full, as in 2026." }
-  }
-
-  reading
-}
-
-pub fn Entry.read_with_any_past_date(self, road_length: Meter, today: time.Date) -> Reading
-    fails Mistake {
-  claim if succeeds { result.date <= today and result.span.to <= road_length }
-
   span = read_span(@from, @to, road_length)
   amount = @amount.trim().to_int() else -1
   if amount < 0 or amount > @measure.limit {
@@ -57,31 +44,22 @@ pub fn Entry.read_with_any_past_date(self, road_length: Meter, today: time.Date)
     text: "“{day}” can't be read as a day. Write it as 14/10/2026 (day first) or 2026-10-14.",
   }
 
-  if date > today {
-    fail Mistake { text: "The day of the survey is in the future." }
+  check_not_in_future(date, today)
+
+  // A browser's date field takes "26" for the year 26.
+  if date.year < 1900 {
+    fail Mistake { text: "Write the year of the survey in full, as in 2026." }
   }
 
   Reading { measure: @measure, span, amount, date }
 }
 
-pub fn read_span(start: Str, end: Str, road_length: Meter) -> Span fails Mistake {
-  claim if succeeds { result.to <= road_length }
+pub fn check_not_in_future(date: time.Date, today: time.Date) fails Mistake {
+  claim succeeds == (date <= today)
 
-  from = chainage.read_too_far(start) else read_place(start, "start")
-  to = chainage.read_too_far(end) else read_place(end, "end")
-  if to <= from {
-    fail Mistake { text: "The end has to be further along than the start." }
+  if date > today {
+    fail Mistake { text: "The day of the survey is in the future." }
   }
-
-  if to > road_length {
-    fail Mistake { text: "The road ends at {chainage.write(road_length)}." }
-  }
-
-  Span { from, to }
-}
-
-pub fn read_place(text: Str, name: Str) -> Meter fails Mistake {
-  chainage.read(text) else fail Mistake { text: "Write the {name} as 2+350, 2350 or 2.35 km." }
 }
 
 // A spreadsheet in Kenya saves dates with the day first, as in 14/10/2026.

@@ -2,9 +2,10 @@
 import json
 import time
 import ./chainage
-import ./entry { Entry, read_span }
+import ./entry { check_not_in_future }
 import ./mistake { Mistake }
 import ./project { Project }
+import ./span_entry { check_on_road }
 
 pub fn write(saved: Project) -> Text { json.encode(saved) }
 
@@ -12,10 +13,23 @@ pub fn write(saved: Project) -> Text { json.encode(saved) }
 // ones. But a year that's too early is let in, since refusing it would lock up a road that was
 // saved so.
 pub fn read(text: Str, today: time.Date) -> Project fails Mistake {
+  claim if succeeds {
+    every reading in result.readings {
+      reading.date <= today and reading.span.to <= result.road.length
+    }
+  }
+
+  claim if succeeds {
+    every stretch in result.key_stretches { stretch.to <= result.road.length }
+  }
+
   opened = json.try_decode<Project>(text)
     else fail Mistake { text: "That isn't a road saved from this page." }
   for reading in opened.readings {
-    _ = Entry.of(reading).read_with_any_past_date(opened.road.length, today) catch mistake {
+    {
+      check_on_road(reading.span.to, opened.road.length)
+      check_not_in_future(reading.date, today)
+    } catch mistake {
       fail Mistake {
         text: "The reading from {chainage.write_span(reading.span)} is wrong. {mistake.text}",
       }
@@ -23,7 +37,7 @@ pub fn read(text: Str, today: time.Date) -> Project fails Mistake {
   }
 
   for stretch in opened.key_stretches {
-    _ = read_span("{stretch.from}", "{stretch.to}", opened.road.length) catch mistake {
+    check_on_road(stretch.to, opened.road.length) catch mistake {
       fail Mistake {
         text: "The key stretch from {chainage.write_span(stretch)} is wrong. {mistake.text}",
       }

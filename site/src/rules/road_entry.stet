@@ -1,9 +1,9 @@
 // A road's details as a person typed them.
 import ./chainage
-import ./entry { read_place }
 import ./mistake { Mistake }
 import ./project { Landmark, Road, RoadLength }
 import ./span { Span, longest_road }
+import ./span_entry { read_distance }
 import ./survey { Reading }
 
 // `landmarks` has one on each line, as in "5+400 Market".
@@ -28,11 +28,8 @@ pub fn RoadEntry.read(self, readings: [Reading], key_stretches: [Span]) -> Road 
   }
 
   if @name.is_blank() { fail Mistake { text: "Give the road a name." } }
-  if chainage.is_too_far(@length) {
-    fail Mistake { text: "A road can be at most {longest_road / 1000} km long." }
-  }
-
-  length = read_place(@length, "length")
+  :place(length) = read_distance(@length, "length")
+    else fail Mistake { text: "A road can be at most {longest_road / 1000} km long." }
   if length < shortest_road {
     fail Mistake { text: "That's only {length} m. For kilometers, write it as 12 km." }
   }
@@ -57,7 +54,7 @@ pub fn RoadEntry.read(self, readings: [Reading], key_stretches: [Span]) -> Road 
 fn read_landmark(line: Str, length: RoadLength) -> Landmark fails Mistake {
   // Only the form with a plus is taken, since "2 km post" would otherwise be read as 2 m.
   (place, rest) = line.cut(' ')
-  (some(at), some(name), true) = (chainage.read(place), rest, place.has('+'))
+  (some(:place(at)), some(name), true) = (chainage.read(place), rest, place.has('+'))
     else fail Mistake { text: "Write “{line}” as a chainage and then a name, as in 5+400 Market." }
   if at > length {
     fail Mistake { text: "“{line}” is past the end of the road." }

@@ -58,7 +58,7 @@ fn hides_a_row(row: [Text], separator: csv.Separator) -> Bool {
 }
 
 fn is_measure_or_distance(text: Str) -> Bool {
-  measure_named(text.trim().lower_ascii()) is not none or chainage.read(text) is not none
+  measure_named(text.trim().lower_ascii()) is not none or chainage.read(text) is some(:place(_))
 }
 
 fn hidden_row_mistake(sheet: csv.Reader) -> Text {
