@@ -4,8 +4,8 @@ import ./strip { Strip }
 import ./survey { Amount, Condition }
 import ./terms { is_right_order, layer_needed }
 
-pub type Meters = Decimal(1)
-pub type Width = Meters where 2.0 <= it <= 15.0
+pub type Tenths = Decimal(1)
+pub type Width = Tenths where 2.0 <= it <= 15.0
 pub type Depth = Int where 50 <= it <= 300
 pub type Thickness = Int where 10 <= it <= 200
 pub type Percent = Int where 0 <= it <= 100

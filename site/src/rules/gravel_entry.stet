@@ -1,6 +1,6 @@
 // The gravel's settings as a person typed them.
 import unicode
-import ./gravel { Depth, Gravelling, Load, Meters, Percent, Thickness, Width }
+import ./gravel { Depth, Gravelling, Load, Percent, Tenths, Thickness, Width }
 import ./mistake { Mistake }
 
 pub data GravelEntry {
@@ -23,18 +23,41 @@ pub fn GravelEntry.of(gravelling: Gravelling) -> GravelEntry {
 
 // `mark` is the decimal mark of the person's language, which is taken as well as a point.
 pub fn GravelEntry.read(self, mark: Str) -> Gravelling fails Mistake {
-  some(some(width)) = Meters.read(respelled(@width, mark)).map(it => Width.of(it))
-    else fail Mistake { text: "The width has to be from 2 to 15 m, with one decimal at most." }
-  some(some(full_depth)) = read_whole(@full_depth, mark).map(it => Depth.of(it))
-    else fail Mistake { text: "The full gravel depth has to be a whole number from 50 to 300 mm." }
-  some(some(thinnest_layer)) = read_whole(@thinnest_layer, mark).map(it => Thickness.of(it))
-    else fail Mistake { text: "The thinnest layer has to be a whole number from 10 to 200 mm." }
-  some(some(allowance)) = read_whole(@allowance, mark).map(it => Percent.of(it))
-    else fail Mistake { text: "The extra for compaction has to be a whole number from 0 to 100%." }
-  some(some(tipper)) = read_whole(@tipper, mark).map(it => Load.of(it))
-    else fail Mistake { text: "The tipper load has to be a whole number from 1 to 30 m³." }
+  Gravelling {
+    width: allowed(
+      Tenths.read(respelled(@width, mark)),
+      it => Width.of(it),
+      "The width has to be from 2 to 15 m, with one decimal at most.",
+    ),
+    full_depth: allowed(
+      read_whole(@full_depth, mark),
+      it => Depth.of(it),
+      "The full gravel depth has to be a whole number from 50 to 300 mm.",
+    ),
+    thinnest_layer: allowed(
+      read_whole(@thinnest_layer, mark),
+      it => Thickness.of(it),
+      "The thinnest layer has to be a whole number from 10 to 200 mm.",
+    ),
+    allowance: allowed(
+      read_whole(@allowance, mark),
+      it => Percent.of(it),
+      "The extra for compaction has to be a whole number from 0 to 100%.",
+    ),
+    tipper: allowed(
+      read_whole(@tipper, mark),
+      it => Load.of(it),
+      "The tipper load has to be a whole number from 1 to 30 m³.",
+    ),
+  }
+}
 
-  Gravelling { width, full_depth, thinnest_layer, allowance, tipper }
+// A setting gets the same refusal whether it isn't a number or is outside its limits. The caller
+// reads the number, since the prover can't follow a function that reads any kind of Decimal.
+fn allowed<N, T: Owned>(number: N?, within_limits: pure fn(N) -> T?, refusal: Str) -> T
+    fails Mistake {
+  if number is some(typed) and within_limits(typed) is some(setting) { return setting }
+  fail Mistake { text: refusal }
 }
 
 // Reading a Decimal takes spare zeros after the point, and never rounds.
