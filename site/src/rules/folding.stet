@@ -1,9 +1,12 @@
 // Folds very short jobs into the job beside them, once all other joining is done. A job is only
 // ever folded into heavier work, since lighter work would leave some of it with less than it needs.
+import ./folding_terms { is_folded_from }
 import ./span { Span }
-import ./spot { Spot }
+import ./spot { Spot, is_job }
 import ./strip { Band, Strip }
 import ./treatment { Layer, Treatment, weight_of }
+
+part folding_proof
 
 pub const highest_fold_limit = 1000
 
@@ -22,107 +25,26 @@ pub fn fold_short_jobs(spots: Strip<Spot>, layer: Layer, limit: FoldLimit) -> St
   if limit == 0 { return spots }
 
   unfolded = spots.map(spot => spot.work)
-  work = fold_work(unfolded, limit)
+  folded = raise_to(fold_work(unfolded, limit), spots, layer)
+  proof folding_bands_folds_jobs(folded, spots, unfolded, layer, limit)
+  folded
+}
+
+// Gives each spot the treatment that `work` has for it, and marks it as folded if that's a change.
+fn raise_to(work: Strip<Treatment?>, spots: Strip<Spot>, layer: Layer) -> Strip<Spot> {
+  proved require can_be_raised(spots, work, layer)
+  claim is_raised_to(result, spots, work)
+
   var folded = spots
   for done, treatment in Treatment.all {
-    invariant folded.length == spots.length
-    invariant every meter in 0..spots.length {
-      folded.at(meter) is some(now)
-        and spots.at(meter) is some(was)
-        and work.at(meter) is some(given)
-        and now.condition == was.condition
-        and now.verdict == was.verdict
-        and now.work == if given is some(it) and Int(it) < done { given } else { was.work }
-    }
+    invariant is_partly_raised(folded, spots, work, done)
 
     if treatment.layer != layer { continue }
     jobs = work.spans_where(it => it == treatment)
     folded = folded.repaint(jobs, spot => spot.raised(treatment, :folded))
   }
 
-  prove every meter in 0..spots.length { work.at(meter) == some(folded.at(meter)?.work) }
-  prove every span: Span {
-    every treatment: Treatment {
-      if is_job(spots, span, treatment) {
-        any job in unfolded.bands { job.span == span and job.value == treatment }
-      }
-    }
-  } by {
-    if is_job(spots, span, treatment) { unfolded.run_is_a_band(span, treatment) }
-  }
-
-  prove every span: Span {
-    every treatment: Treatment {
-      if is_job(folded, span, treatment) {
-        any job in work.bands { job.span == span and job.value == treatment }
-      }
-    }
-  } by {
-    if is_job(folded, span, treatment) { work.run_is_a_band(span, treatment) }
-  }
-
-  prove keeps_the_meters(folded, spots)
-  prove keeps_long_jobs(folded, spots, limit)
-  prove invents_no_job(folded, spots)
-  prove leaves_none_to_fold(folded, limit)
   folded
-}
-
-// All of the span gets this treatment, and the meter on either side of it doesn't.
-pub spec fn is_job(spots: Strip<Spot>, span: Span, treatment: Treatment) -> Bool {
-  (every meter in span.from..span.to { spots.at(meter)?.work == treatment })
-    and spots.at(span.from - 1)?.work != treatment
-    and spots.at(span.to)?.work != treatment
-}
-
-pub spec fn is_folded_from(after: Strip<Spot>, before: Strip<Spot>, limit: Int) -> Bool {
-  keeps_the_meters(after, before)
-    and keeps_long_jobs(after, before, limit)
-    and invents_no_job(after, before)
-    and leaves_none_to_fold(after, limit)
-}
-
-// Each meter has the same findings as before. It has work just if it did, and none that's lighter.
-spec fn keeps_the_meters(after: Strip<Spot>, before: Strip<Spot>) -> Bool {
-  after.length == before.length and every meter in 0..before.length {
-    after.at(meter) is some(now)
-      and before.at(meter) is some(was)
-      and now.condition == was.condition
-      and now.verdict == was.verdict
-      and now.work?.layer == was.work?.layer
-      and weight_of(now.work) >= weight_of(was.work)
-  }
-}
-
-spec fn keeps_long_jobs(after: Strip<Spot>, before: Strip<Spot>, limit: Int) -> Bool {
-  every span: Span {
-    every work: Treatment {
-      if is_job(before, span, work) and span.length() >= limit {
-        every meter in span.from..span.to { after.at(meter)?.work == work }
-      }
-    }
-  }
-}
-
-spec fn invents_no_job(after: Strip<Spot>, before: Strip<Spot>) -> Bool {
-  every span: Span {
-    every work: Treatment {
-      if is_job(after, span, work) {
-        any meter in span.from..span.to { before.at(meter)?.work == work }
-      }
-    }
-  }
-}
-
-spec fn leaves_none_to_fold(spots: Strip<Spot>, limit: Int) -> Bool {
-  every span: Span {
-    every work: Treatment {
-      if is_job(spots, span, work) and span.length() < limit {
-        weight_of(spots.at(span.from - 1)?.work) <= work.weight
-          and weight_of(spots.at(span.to)?.work) <= work.weight
-      }
-    }
-  }
 }
 
 // Each band that has a treatment is one job.

@@ -1,10 +1,11 @@
 // The whole of planning: cut the road, apply the clauses, join the pieces, fold in the short jobs
 // and list the jobs.
 import ./clauses { Clause }
-import ./folding { FoldLimit, fold_short_jobs, is_folded_from, is_job }
+import ./folding { FoldLimit, fold_short_jobs }
+import ./folding_terms { is_folded_from }
 import ./joining
 import ./span { Meter, Span }
-import ./spot { Spot }
+import ./spot { Spot, is_job }
 import ./strip { Strip }
 import ./survey { Condition, Reading, condition_at }
 import ./treatment { Layer, Treatment }

@@ -2,11 +2,13 @@
 // that comes out. Each is proved for every road, every set of clauses and every meter, and is
 // worded in the terms of terms.stet.
 import ./clauses { Clause }
-import ./folding { FoldLimit, is_folded_from, is_job }
+import ./folding { FoldLimit }
+import ./folding_terms { is_folded_from }
 import ./gravel { Gravelling }
 import ./plan { Plan }
 import ./reach
 import ./span { Meter }
+import ./spot { is_job }
 import ./survey { Reading, condition_at }
 import ./terms {
   calls_for_work, covers, found, is_as_good, is_asked_for, is_in_a_job, is_right_order, is_sound,

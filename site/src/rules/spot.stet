@@ -1,5 +1,7 @@
 // What the plan says about one place on one layer of the road.
 import ./clauses { Clause, Verdict, judge }
+import ./span { Span }
+import ./strip { Strip }
 import ./survey { Condition }
 import ./terms { joins }
 import ./treatment { Layer, Treatment, weight_of }
@@ -52,4 +54,11 @@ pub fn Spot.raised(self, treatment: Treatment, reason: Reason) -> Spot {
 
   if @verdict.is_unknown() or weight_of(@work) >= treatment.weight { return self }
   Spot { ..self, work: treatment, reason }
+}
+
+// A job is a span that all gets one treatment, while the meter on either side of it doesn't.
+pub spec fn is_job(spots: Strip<Spot>, span: Span, treatment: Treatment) -> Bool {
+  (every meter in span.from..span.to { spots.at(meter)?.work == treatment })
+    and spots.at(span.from - 1)?.work != treatment
+    and spots.at(span.to)?.work != treatment
 }
