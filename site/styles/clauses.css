@@ -4,8 +4,8 @@
   align-content: start;
   gap: 1.1rem;
 
-  section { display: grid; grid-template-columns: minmax(0, 1fr); align-content: start; gap: 0.35rem }
-  section > section { margin-top: 0.75rem }
+  section, .column { display: grid; grid-template-columns: minmax(0, 1fr); align-content: start; gap: 0.35rem }
+  .column { gap: inherit }
   section > p { margin: -0.25rem 0 0.1rem; font-size: 0.82rem }
   section > button { justify-self: start; color: var(--primary-text) }
   ul { display: grid; grid-template-columns: minmax(0, 1fr); gap: 0.4rem; margin: 0; padding: 0; list-style: none; outline: 0 }

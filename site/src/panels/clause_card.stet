@@ -5,10 +5,10 @@ import ../rules/reach
 import ../state/desk
 import ../state/results
 import ../rules/clauses { Clause, Comparison, Test, Tests }
-import ../rules/span { Meter, longest_road }
 import ../rules/survey { Measure }
 import ../rules/treatment { Treatment }
 import ./clause_kinds { next_test, usual_test }
+import ./length_line { LengthLine }
 import ./number_field { NumberField }
 
 pub view ClauseCard(number: Int, clause: Clause, on.change: Clause, on.remove, ...li) {
@@ -143,18 +143,4 @@ view TestFields(label: Str, test: Test, on.change: Test) {
     on.change={on.change(Test { ..test, amount: value })}
   />
   <span class="unit">{test.measure.unit}</span>
-}
-
-view LengthLine(words: Str, label: Str, length: Meter, on.change: Meter) {
-  <div class="line length">
-    {words}
-    <NumberField
-      label={label}
-      number={length}
-      limit={longest_road}
-      step={10}
-      on.change={on.change(value)}
-    />
-    "m"
-  </div>
 }

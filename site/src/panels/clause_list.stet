@@ -9,31 +9,38 @@ import ./folding_panel { Folding }
 
 pub view ClauseList() {
   <section class="clauses" aria-label="Clauses">
-    for kind in Kind.all {
-      <section>
-        <h2>{kind.title}</h2>
-        <p class="muted">{kind.hint}</p>
-        <ul tabindex="-1">
-          for index, clause in desk.clauses key index {
-            if kind_of(clause) != kind { continue }
-            <ClauseCard
-              number={index + 1}
-              clause={clause}
-              on.change={replace_clause(index, value)}
-              on.remove={remove(index)}
-              on.pointerenter={spotlight.point_at(index)}
-              on.pointerleave={spotlight.point_at(none)}
-              on.focusin={spotlight.focus_on(index)}
-              on.focusout={spotlight.focus_on(none)}
-            />
-          }
-        </ul>
-        <button class="small ghost" on.click={add(kind)}>
-          <Icon name={icons.plus}/>{kind.adding}
-        </button>
-        if kind == :minimum { <Folding/> }
-      </section>
-    }
+    <ClauseGroup kind={:choose}/>
+    <ClauseGroup kind={:bridge}/>
+    // These both deal with short jobs, and share a column if the list has several.
+    <div class="column">
+      <ClauseGroup kind={:minimum}/>
+      <Folding/>
+    </div>
+  </section>
+}
+
+view ClauseGroup(kind: Kind) {
+  <section>
+    <h2>{kind.title}</h2>
+    <p class="muted">{kind.hint}</p>
+    <ul tabindex="-1">
+      for index, clause in desk.clauses key index {
+        if kind_of(clause) != kind { continue }
+        <ClauseCard
+          number={index + 1}
+          clause={clause}
+          on.change={replace_clause(index, value)}
+          on.remove={remove(index)}
+          on.pointerenter={spotlight.point_at(index)}
+          on.pointerleave={spotlight.point_at(none)}
+          on.focusin={spotlight.focus_on(index)}
+          on.focusout={spotlight.focus_on(none)}
+        />
+      }
+    </ul>
+    <button class="small ghost" on.click={add(kind)}>
+      <Icon name={icons.plus}/>{kind.adding}
+    </button>
   </section>
 }
 

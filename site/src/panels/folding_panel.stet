@@ -3,7 +3,7 @@ import ../rules/chainage { write_unbroken }
 import ../rules/folding { highest_fold_limit }
 import ../state/desk
 import ../state/results
-import ./number_field { NumberField }
+import ./length_line { LengthLine }
 
 const words = "Fold in jobs shorter than"
 
@@ -14,18 +14,14 @@ pub view Folding() {
     <h2>"Fold in short jobs"</h2>
     <p class="muted">"A short job joins the one beside it, but never lighter work."</p>
     <div class="folding">
-      <div class="line length">
-        {words}
-        <NumberField
-          label={words}
-          name="“{words}”"
-          number={desk.fold_limit}
-          limit={highest_fold_limit}
-          step={10}
-          on.change={desk.change(it => it.fold_limit = value)}
-        />
-        "m"
-      </div>
+      <LengthLine
+        words={words}
+        label={words}
+        name="“{words}”"
+        length={desk.fold_limit}
+        limit={highest_fold_limit}
+        on.change={desk.change(it => it.fold_limit = value)}
+      />
       <p>
         if @meters == 0 {
           "Folds in nothing on this road."

@@ -20,7 +20,7 @@ pub view JobTable() {
     column("length", "Length"),
     column("gravel", "Gravel", numeric: true),
     column("loads", "Loads", sortable: false, numeric: true),
-    column("warnings", "Notes", sortable: false, cell_class: "wrap"),
+    column("notes", "Notes", sortable: false, cell_class: "wrap", has_data: false),
     column("priority", "Priority"),
     column("cost", "Cost (KSh)", sortable: false, numeric: true),
     column("status", "Status", sortable: false, cell_class: "wrap"),
@@ -69,16 +69,20 @@ view JobCell(job: JobRow, field: Str) {
     "length" => "{chainage.write_length(job.length)}"
     "gravel" => if job.gravel is some(gravel) { "{gravel.with_commas()} m³" }
     "loads" => if job.loads is some(loads) { {loads.with_commas()} }
+    "notes" => <Notes job={job}/>
     "priority" => "{job.priority}"
     "cost" => if job.cost is some(cost) { {cost.with_commas()} }
     "status" => if job.status is some(status) {
       if status == :funded { {status.label} } else { <strong>{status.label}</strong> }
     }
-    else => {
-      if not job.additions.is_empty() { <span class="muted">"{job.additions} "</span> }
-      if not job.warnings.is_empty() { <span class="warning">{job.warnings}</span> }
-    }
+    else => {}
   }
+}
+
+// What joining and folding added to the job, and then what to watch out for.
+view Notes(job: JobRow) {
+  if not job.additions.is_empty() { <span class="muted">"{job.additions} "</span> }
+  if not job.warnings.is_empty() { <span class="warning">{job.warnings}</span> }
 }
 
 // Says what the quantities assume, since a printed list has to stand by itself.
