@@ -84,14 +84,6 @@ pub fn judge(clauses: [Clause], layer: Layer, condition: Condition) -> Verdict {
   // Whatever the clauses are, road that nobody has surveyed is unknown.
   claim if condition == Condition {} { result.is_unknown() }
 
-  // A sound surface has both of its readings, and sound drainage has its one.
-  claim if result.is_sound() {
-    match layer {
-      :surface => condition.gravel is not none and condition.ruts is not none
-      :drainage => condition.ditches is not none
-    }
-  }
-
   // With every reading in, there's always an answer.
   claim if Measure.all.all(measure => condition.amount(measure) is not none) { result.is_surveyed }
 
