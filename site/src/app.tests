@@ -1,4 +1,5 @@
-import test_tabs { css, open_tab }
+import test_tabs { css, open_tab, role }
+import ./page_steps { enter, open_import, start_new_road }
 import ./rules/chainage { write, write_length }
 import ./rules/gravel { Gravelling }
 import ./rules/project { Project }
@@ -38,6 +39,36 @@ test "the example's work list has each of its jobs, quantities, notes, costs and
     "D6|Ditch cleaning|7+100|7+450|350 m|||Bridges 100 m.|6|21,000|Funded",
     "S12|Light grading|7+400|7+800|400 m|||300 m is only partly surveyed.|16|16,000|Funded",
   ]
+}
+
+test "the README's steps give the jobs that it shows" {
+  rows = """
+    measure,from,to,reading,date
+    gravel,0+000,2+000,100,2026-10-12
+    gravel,0+400,0+600,30,2026-10-12
+    gravel,0+650,0+800,40,2026-10-12
+    ruts,0+000,1+800,10,2026-10-14
+    ruts,1+200,1+300,60,2026-10-14
+    ditches,0+000,2+000,10,2026-10-20
+    ditches,0+500,0+900,80,2026-10-20
+    """
+
+  tab = open_tab("/")
+  start_new_road(tab, name: "Ridge road", length: "2 km")
+  open_import(tab)
+  tab.type(css("textarea"), rows)
+  tab.click("Add the readings")
+  tab.click(role(:tab, "Budget"))
+  enter(tab, "Budget to spend", "600,000")
+  tab.click(role(:tab, "Work list"))
+
+  // The gravel is (200 × 0.12 + 50 × 0.075 + 150 × 0.11) m² × 5.5 m × 1.25 = 304.2 m³.
+  expect table_rows(tab, ".work-list") == [
+    "S1|New gravel|0+400|0+800|400 m|305 m³|44|Bridges 50 m.|3|537,500|Waiting",
+    "D1|Ditch recutting|0+500|0+900|400 m||||1|100,000|Funded",
+    "S2|Heavy grading|1+150|1+350|200 m|||Lengthened by 100 m.|2|24,000|Funded",
+  ]
+  expect tab.texts(css(".unknown-note")) == ["Surface unknown: 1+800 to 2+000"]
 }
 
 test "the totals add up the jobs" {

@@ -15,7 +15,7 @@ pub fn write_length(meters: Int) -> Text { "{meters.with_commas()} m" }
 // For a sentence that may wrap, where the number and its unit should stay on one line.
 pub fn write_unbroken(meters: Int) -> Text { write_length(meters).replace(" ", no_break_space) }
 
-// One that's further than any road goes keeps its meters, so that it can be compared with another.
+// A distance that is further than any road goes still has its meters, to compare with another.
 pub type Distance = place(Meter) | too_far(Int)
 
 pub fn Distance.meters(self) -> Int {
